@@ -1,0 +1,19 @@
+# Notes
+
+## Open questions about the spec
+Each is decided as it says here, until the owner says otherwise.
+
+1. **Does the day of discharge count?** No. The day of admission counts and the day of discharge doesn't, as facilities bill them, so January 1 to April 1, 2025 is exactly 90 days.
+2. **How long has an owner who is still in a facility been confined?** The caller gives the date that the decision is made as of. Only the days before that date count, even if the record gives a later discharge. An admission or a diagnosis after that date hasn't happened yet, and is left out.
+3. **When does the first year end for a contract issued on February 29?** After February 28. The second year begins on March 1, which is the reading that can't grant a waiver too early.
+4. **Can bridging count against the owner?** Yes. A readmission that continues a confinement from the first year is part of that confinement, so it never qualifies, however long it lasts.
+5. **Does a waiver lapse?** No. The spec gives no deadline for claiming, so a confinement that ended years ago, or an old certification, still qualifies.
+6. **Can a claim be spread over several records?** No. One file is one claim, known by the file's name, and has to list all of the owner's stays. Files are never merged.
+
+## Rules that must always hold
+1. An owner whose confinement began after the first contract year and reached 90 days gets the waiver. So does one who was diagnosed after that year and certified to have twelve months or less. Nobody else does.
+2. The days counted are days in a facility. A gap between stays never counts, and no day counts twice.
+3. A readmission within six months of a discharge continues the same confinement, and a later one begins a new one.
+4. No waiver is granted for a confinement or a diagnosis that begins in the first contract year.
+5. A decision is the same whatever order the records are read in, and whatever order a record lists its stays in.
+6. A record that can't be understood is reported. It's never waived, denied or dropped, and doesn't hold up the others.
