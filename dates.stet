@@ -1,0 +1,51 @@
+// The contract's two spans of calendar time: its first year, and the six months after a discharge.
+
+import time { Date }
+
+// Whether `date` is on or after the contract's first anniversary. For a contract issued on
+// February 29, that is March 1.
+pub fn is_after_first_year(issued: Date, date: Date) -> Bool {
+  claim result == past_first_year(issued, date)
+
+  issued.months_until(date) >= 12
+}
+
+// Whether `admitted` is no later than six calendar months after `discharged`. If that month is too
+// short for the day, the six months end on its last day.
+pub fn is_within_six_months(discharged: Date, admitted: Date) -> Bool {
+  claim result == within_six_months(discharged, admitted)
+
+  // If the six months run past the end of the calendar, every date is within them.
+  last_day = discharged.plus_months(6) else return true
+  admitted <= last_day
+}
+
+// The same two rules for claims, written from the dates' parts and not by calendar arithmetic.
+
+pub spec fn past_first_year(issued: Date, date: Date) -> Bool {
+  years = date.year - issued.year
+  years > 1
+    or years == 1
+      and (date.month > issued.month or date.month == issued.month and date.day >= issued.day)
+}
+
+pub spec fn within_six_months(discharged: Date, admitted: Date) -> Bool {
+  months = (admitted.year - discharged.year) * 12 + admitted.month - discharged.month
+  months < 6 or months == 6 and admitted.day <= discharged.day
+}
+
+// Nobody gets out of the first year early, or is kept in it for more than a leap year.
+pub proof fn first_year_lasts_a_year(issued: Date, date: Date) {
+  spec days = time.epoch_day(date) - time.epoch_day(issued)
+
+  claim if days < 365 { not past_first_year(issued, date) }
+  claim if days >= 366 { past_first_year(issued, date) }
+}
+
+// Six months are never shorter than 181 days, or longer than 184.
+pub proof fn six_months_last_half_a_year(discharged: Date, admitted: Date) {
+  spec days = time.epoch_day(admitted) - time.epoch_day(discharged)
+
+  claim if days <= 181 { within_six_months(discharged, admitted) }
+  claim if days > 184 { not within_six_months(discharged, admitted) }
+}
