@@ -17,3 +17,9 @@ Each is decided as it says here, until the owner says otherwise.
 4. No waiver is granted for a confinement or a diagnosis that begins in the first contract year.
 5. A decision is the same whatever order the records are read in, and whatever order a record lists its stays in.
 6. A record that can't be understood is reported. It's never waived, denied or dropped, and doesn't hold up the others.
+
+## Other rules
+- Six months are calendar months, and include their last day: a discharge on January 15 is bridged through July 15, and one on August 31 through the end of February.
+- A stay that begins and ends on the same day adds no days, but it can begin a confinement, and it starts the six months again.
+- A confinement or a diagnosis from before the contract was issued is treated like one in the first year.
+- A stay with no discharge is refused if another stay was admitted later, or was admitted on the same day and discharged on a later one.

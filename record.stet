@@ -1,0 +1,62 @@
+// A claim record, as the claims system writes it.
+
+import json { Json }
+import time { Date, epoch_day }
+import ./confinement { Period }
+
+// A stay in a nursing facility. `discharged` is none while the owner is still there.
+pub data Stay { admitted: Date, discharged: Date? = none }
+  where admitted.day_number() <= (discharged else admitted).day_number(),
+    "has a discharge before its admission"
+
+pub type Months = Int where 0 <= it
+
+// A physician's certification of a terminal illness.
+pub data Certification { diagnosed: Date, life_expectancy_months: Months }
+
+pub data Record { issued: Date, stays: List<Stay> = [], certification: Certification? = none }
+  where not lacks_a_discharge(stays), "has a stay with no discharge that isn't the latest stay"
+
+pub Record is Json
+
+// An unknown field is refused, since a misspelled "discharged" would leave the owner confined.
+pub fn parse(contents: [u8]) -> Record fails json.Error { json.decode_strict<Record>(contents) }
+
+// Whether a stay is still open although another has begun since. Its discharge was probably never
+// entered, and counting it would count the gap between the two.
+fn lacks_a_discharge(stays: [Stay]) -> Bool {
+  open =
+    stays.filter(stay => stay.discharged is none).min_by(stay => stay.admitted) else return false
+
+  // A transfer on the day of an admission leaves an open stay and one of no days, which is fine.
+  stays.any(
+    stay => stay.admitted >= open.admitted and (stay.discharged else stay.admitted) > open.admitted
+  )
+}
+
+// The owner's time in facilities up to `as_of`.
+pub fn Record.periods(self, as_of: Date) -> List<Period> {
+  claim every period in result {
+    any stay in @stays { is_elapsed_part(period, stay, as_of) }
+  }
+
+  claim every stay in @stays {
+    if epoch_day(stay.admitted) <= epoch_day(as_of) {
+      any period in result { is_elapsed_part(period, stay, as_of) }
+    }
+  }
+
+  @stays.filter_map(stay => stay.period(as_of))
+}
+
+fn Stay.period(self, as_of: Date) -> Period? {
+  if @admitted.is_after(as_of) { return none }
+  discharged = if @discharged is some(date) and date.is_before(as_of) { date } else { as_of }
+  Period { admitted: @admitted, discharged }
+}
+
+// The period is the stay, cut off at `as_of` if it hadn't ended by then.
+pub spec fn is_elapsed_part(period: Period, stay: Stay, as_of: Date) -> Bool {
+  period.admitted == stay.admitted
+    and epoch_day(period.discharged) == min(epoch_day(stay.discharged else as_of), epoch_day(as_of))
+}

@@ -1,0 +1,91 @@
+import ./helpers { date }
+
+fn with_stays(stays: Str) -> Record { parse(`{"issued":"2020-01-15","stays":[` + stays + "]}") }
+
+fn refusal(text: Str) -> Text {
+  _ = parse(text) catch e { return "{e}" }
+  "accepted"
+}
+
+test "a full record is read" {
+  record = parse(`
+    {
+      "issued": "2020-01-15",
+      "stays": [
+        {"admitted": "2024-01-01", "discharged": "2024-02-01"},
+        {"admitted": "2024-03-01", "discharged": null}
+      ],
+      "certification": {"diagnosed": "2024-01-20", "life_expectancy_months": 6}
+    }
+    `)
+
+  expect record == Record {
+    issued: date("2020-01-15"),
+    stays: [
+      Stay { admitted: date("2024-01-01"), discharged: date("2024-02-01") },
+      Stay { admitted: date("2024-03-01") },
+    ],
+    certification: Certification { diagnosed: date("2024-01-20"), life_expectancy_months: 6 },
+  }
+}
+
+expect parse(`{"issued":"2020-01-15"}`) == Record { issued: date("2020-01-15") }
+expect parse("\u{feff}" + `{"issued":"2020-01-15"}`) == Record { issued: date("2020-01-15") }
+
+test "a record needs one real issue date" {
+  expect refusal("") == "must be JSON, but is empty"
+  expect refusal(`{}`) == `"issued": is needed`
+  expect refusal(`{"issued":"2021-02-29"}`) == `"issued": must be a date, such as 2026-01-02`
+  expect refusal(`{"issued":"2020-01-15","issued":"2010-01-15"}`) == `"issued": appears twice`
+}
+
+fn stay_refusal(stay: Str) -> Text { refusal(`{"issued":"2020-01-15","stays":[` + stay + "]}") }
+
+test "a bad discharge isn't taken for an open stay" {
+  expect stay_refusal(`{"admitted":"2024-01-02","discharge":"2024-01-03"}`)
+    == `"stays[0]": line 1: discharge isn't allowed here. Did you mean discharged?`
+  expect stay_refusal(`{"admitted":"2024-01-02","discharged":"2024-01-01"}`)
+    == `"stays[0]": has a discharge before its admission`
+  expect stay_refusal(`{"admitted":"2024-01-02","discharged":""}`)
+    == `"stays[0].discharged": must be a date, such as 2026-01-02`
+}
+
+test "a certification needs a whole number of months" {
+  start = `{"issued":"2020-01-15","certification":{"diagnosed":"2024-01-02"`
+  field = `"certification.life_expectancy_months": `
+  expect refusal(start + `}}`) == field + "is needed"
+  expect refusal(start + `,"life_expectancy_months":-1}}`) == field + "must be at least 0"
+  expect refusal(start + `,"life_expectancy_months":12.5}}`) == field + "must be a whole number"
+}
+
+test "an open stay is refused if another has begun since" {
+  later = each(
+    `{"admitted":"2024-06-01"}`,
+    `{"admitted":"2024-06-01","discharged":"2024-06-01"}`,
+    `{"admitted":"2024-01-01","discharged":"2024-01-02"}`,
+  )
+
+  open = `{"admitted":"2024-01-01"}`
+  expect stay_refusal(each("{open},{later}", "{later},{open}"))
+    == "has a stay with no discharge that isn't the latest stay"
+}
+
+test "an open stay may be repeated, or follow a transfer" {
+  other = each(
+    `{"admitted":"2024-01-01"}`,
+    `{"admitted":"2024-01-01","discharged":"2024-01-01"}`,
+    `{"admitted":"2023-12-01","discharged":"2024-01-02"}`,
+  )
+
+  expect with_stays(`{"admitted":"2024-01-01"},` + other).stays.size == 2
+}
+
+test "a stay only runs up to the date of the decision" {
+  record = with_stays(
+    each(`{"admitted":"2024-01-01"}`, `{"admitted":"2024-01-01","discharged":"9999-12-31"}`)
+  )
+
+  expect record.periods(date("2023-12-31")).is_empty()
+  expect record.periods(date("2024-03-01"))
+    == [Period { admitted: date("2024-01-01"), discharged: date("2024-03-01") }]
+}
