@@ -49,6 +49,15 @@ pub fn Record.periods(self, as_of: Date) -> List<Period> {
   @stays.filter_map(stay => stay.period(as_of))
 }
 
+// The earliest admission after `as_of`.
+pub fn Record.next_admission(self, as_of: Date) -> Date? {
+  claim if result is some(date) {
+    epoch_day(date) > epoch_day(as_of) and any stay in @stays { stay.admitted == date }
+  }
+
+  @stays.map(stay => stay.admitted).filter(date => date.is_after(as_of)).min()
+}
+
 fn Stay.period(self, as_of: Date) -> Period? {
   if @admitted.is_after(as_of) { return none }
   discharged = if @discharged is some(date) and date.is_before(as_of) { date } else { as_of }

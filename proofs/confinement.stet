@@ -110,6 +110,35 @@ pub proof fn days_add_up(periods: [Period], from: Int, middle: Int, until: Int) 
     == days_in_facility(periods, from, middle) + days_in_facility(periods, middle, until)
 }
 
+// No chain of readmissions reaches past the end of a confinement.
+pub proof fn nothing_bridges_past(
+  periods: [Period],
+  found: Confinement,
+  last: Period,
+  until: Date,
+) {
+  require is_confinement(periods, found), is_unbroken(periods, found.began, until)
+  require periods.has(last), epoch_day(last.admitted) <= epoch_day(until)
+  decreases epoch_day(last.admitted) - epoch_day(found.ended)
+
+  claim epoch_day(last.discharged) <= epoch_day(found.ended)
+
+  earlier_admission_is_within(found.ended, last.admitted)
+  if epoch_day(found.ended) < epoch_day(last.admitted) {
+    if periods.first_where(
+      p => epoch_day(p.admitted) < epoch_day(last.admitted)
+        and within_six_months(p.discharged, last.admitted)
+    ) is some(earlier) {
+      earlier_admission_is_within(found.ended, earlier.admitted)
+      if epoch_day(found.ended) < epoch_day(earlier.admitted) {
+        nothing_bridges_past(periods, found, earlier, until)
+      }
+
+      within_is_monotonic(earlier.discharged, last.admitted, found.ended, last.admitted)
+    }
+  }
+}
+
 proof fn gap_has_no_days(periods: [Period], from: Int, until: Int) {
   require every day in from..until { not is_in_facility(periods, day) }
 

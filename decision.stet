@@ -1,0 +1,136 @@
+// Decides one claim, and says why.
+
+part proofs/decision
+
+import time { Date, epoch_day }
+import ./confinement {
+  Confinement, Period, confinements, begins_on, days_in_facility, ends_on, includes, is_bridged,
+  is_confinement, is_ninetieth_day, is_unbroken,
+}
+import ./dates { is_after_first_year, past_first_year }
+import ./record { Certification, Record }
+
+const max_life_expectancy_months = 12
+
+// `findings` has one for each confinement, earliest first, then one for any stays that haven't
+// begun yet, and then one for the certification if there is one.
+pub data Decision { is_waived: Bool, findings: List<Finding> }
+
+// Why a confinement or a certification does or doesn't qualify, with the dates that settle it.
+pub type Finding =
+  | confinement_qualifies(began: Date, ninetieth_day: Date, days: Int)
+  | confinement_too_early(began: Date)
+  | confinement_too_short(began: Date, days: Int)
+  | admission_in_future(admitted: Date)
+  | illness_qualifies(diagnosed: Date, months: Int)
+  | diagnosis_too_early(diagnosed: Date)
+  | life_expectancy_too_long(months: Int)
+  | diagnosis_in_future(diagnosed: Date)
+
+pub fn Finding.qualifies(self) -> Bool {
+  self is :confinement_qualifies(_, _, _) | :illness_qualifies(_, _)
+}
+
+pub fn decide(record: Record, as_of: Date) -> Decision {
+  spec periods = record.periods(as_of)
+
+  claim result.is_waived
+    == (was_confined_long_enough(record.issued, periods) or is_terminally_ill(record, as_of))
+  claim result.is_waived == result.findings.any(finding => finding.qualifies())
+  claim every finding in result.findings { is_true_of(finding, record, periods, as_of) }
+
+  found = confinements(record.periods(as_of))
+  var findings = found.map(each => judge_confinement(record.issued, each))
+  proof qualifying_is_found(record.issued, periods, found)
+  prove every each in found {
+    is_true_of(judge_confinement(record.issued, each), record, periods, as_of)
+  } by {
+    confinement_finding_is_true(record, periods, as_of, each)
+  }
+
+  prove every finding in findings { is_true_of(finding, record, periods, as_of) }
+
+  if record.next_admission(as_of) is some(admitted) {
+    findings.push(:admission_in_future(admitted))
+  }
+
+  if record.certification is some(certification) {
+    findings.push(judge_illness(record.issued, certification, as_of))
+  }
+
+  Decision { is_waived: findings.any(finding => finding.qualifies()), findings }
+}
+
+fn judge_confinement(issued: Date, found: Confinement) -> Finding {
+  if not is_after_first_year(issued, found.began) { return :confinement_too_early(found.began) }
+  ninetieth_day = found.ninetieth_day else return :confinement_too_short(found.began, found.days)
+  :confinement_qualifies(found.began, ninetieth_day, found.days)
+}
+
+fn judge_illness(issued: Date, certification: Certification, as_of: Date) -> Finding {
+  diagnosed = certification.diagnosed
+  months = certification.life_expectancy_months
+  if diagnosed.is_after(as_of) { return :diagnosis_in_future(diagnosed) }
+  if not is_after_first_year(issued, diagnosed) { return :diagnosis_too_early(diagnosed) }
+  if months > max_life_expectancy_months { return :life_expectancy_too_long(months) }
+  :illness_qualifies(diagnosed, months)
+}
+
+// The rules, for claims.
+
+// Some admission after the first year began a confinement that had 90 days by some discharge.
+pub spec fn was_confined_long_enough(issued: Date, periods: [Period]) -> Bool {
+  any first in periods {
+    past_first_year(issued, first.admitted)
+      and not is_bridged(periods, first.admitted)
+      and any last in periods {
+        reaches_ninety_days(periods, first.admitted, last.discharged)
+      }
+  }
+}
+
+pub spec fn reaches_ninety_days(periods: [Period], began: Date, until: Date) -> Bool {
+  is_unbroken(periods, began, until)
+    and days_in_facility(periods, epoch_day(began), epoch_day(until)) >= 90
+}
+
+pub spec fn is_terminally_ill(record: Record, as_of: Date) -> Bool {
+  record.certification is some(certification)
+    and certification.life_expectancy_months <= 12
+    and past_first_year(record.issued, certification.diagnosed)
+    and epoch_day(certification.diagnosed) <= epoch_day(as_of)
+}
+
+// What each finding tells its reader.
+pub spec fn is_true_of(finding: Finding, record: Record, periods: [Period], as_of: Date) -> Bool {
+  match finding {
+    :confinement_qualifies(began, ninetieth_day, days) => past_first_year(record.issued, began)
+      and days >= 90
+      and lasted(periods, began, days)
+      and is_ninetieth_day(periods, began, ninetieth_day)
+    :confinement_too_early(began) =>
+      begins_on(periods, began) and not past_first_year(record.issued, began)
+    :confinement_too_short(began, days) => days < 90 and lasted(periods, began, days)
+    :admission_in_future(admitted) =>
+      epoch_day(admitted) > epoch_day(as_of) and record.stays.any(stay => stay.admitted == admitted)
+    :illness_qualifies(diagnosed, months) => is_terminally_ill(record, as_of)
+      and record.certification?.diagnosed == diagnosed
+      and record.certification?.life_expectancy_months == months
+    :diagnosis_too_early(diagnosed) =>
+      record.certification?.diagnosed == diagnosed and not past_first_year(record.issued, diagnosed)
+    :life_expectancy_too_long(months) =>
+      record.certification?.life_expectancy_months == months and months > 12
+    :diagnosis_in_future(diagnosed) =>
+      record.certification?.diagnosed == diagnosed and epoch_day(diagnosed) > epoch_day(as_of)
+  }
+}
+
+// A confinement began on this date, and had this many days in all.
+pub spec fn lasted(periods: [Period], began: Date, days: Int) -> Bool {
+  begins_on(periods, began) and any last in periods {
+    ends_on(periods, last.discharged)
+      and is_unbroken(periods, began, last.discharged)
+      and epoch_day(began) <= epoch_day(last.discharged)
+      and days == days_in_facility(periods, epoch_day(began), epoch_day(last.discharged))
+  }
+}

@@ -1,0 +1,72 @@
+import ./helpers { date, stay }
+
+// Every contract here was issued on 2020-06-15, and is decided as of 2026-01-01.
+fn decided(stays: [Str], take certification: Certification? = none) -> Decision {
+  record = Record { issued: date("2020-06-15"), stays: stays.map(stay), certification }
+  decide(record, date("2026-01-01"))
+}
+
+fn certified(diagnosed: Str, months: record.Months) -> Certification {
+  Certification { diagnosed: date(diagnosed), life_expectancy_months: months }
+}
+
+fn waived(take findings: List<Finding>) -> Decision { Decision { is_waived: true, findings } }
+fn denied(take findings: List<Finding>) -> Decision { Decision { is_waived: false, findings } }
+
+expect decided([]) == denied([])
+
+test "90 days from the first anniversary qualify, and 89 don't" {
+  expect decided(["2021-06-15 2021-09-13"])
+    == waived([:confinement_qualifies(date("2021-06-15"), date("2021-09-12"), 90)])
+  expect decided(["2021-06-15 2021-09-12"])
+    == denied([:confinement_too_short(date("2021-06-15"), 89)])
+}
+
+test "a confinement from the first year or before never qualifies" {
+  began = each("2021-06-14", "2020-06-15", "2019-01-01")
+  expect decided(["{began} 2025-01-01"]) == denied([:confinement_too_early(date(began))])
+}
+
+test "a readmission is tied to a confinement from the first year, unless six months have passed" {
+  expect decided(["2021-05-01 2021-05-10", "2021-11-10 2022-11-10"])
+    == denied([:confinement_too_early(date("2021-05-01"))])
+  expect decided(["2021-05-01 2021-05-10", "2021-11-11 2022-11-11"]) == waived([
+    :confinement_too_early(date("2021-05-01")),
+    :confinement_qualifies(date("2021-11-11"), date("2022-02-08"), 365),
+  ])
+}
+
+test "separate confinements aren't added together" {
+  expect decided(["2024-01-01 2024-03-01", "2023-01-01 2023-03-01"]) == denied([
+    :confinement_too_short(date("2023-01-01"), 59),
+    :confinement_too_short(date("2024-01-01"), 60),
+  ])
+}
+
+test "an owner who is still confined qualifies once 90 days have passed" {
+  discharged = each("", " 2026-06-01", " 9999-12-31")
+  expect decided(["2025-10-03{discharged}"])
+    == waived([:confinement_qualifies(date("2025-10-03"), date("2025-12-31"), 90)])
+  expect decided(["2025-10-04{discharged}"])
+    == denied([:confinement_too_short(date("2025-10-04"), 89)])
+}
+
+test "what hasn't happened yet is reported, and doesn't qualify" {
+  expect decided(["2072-01-01", "2026-01-02 2027-01-01"], certified("2026-01-02", 3))
+    == denied([:admission_in_future(date("2026-01-02")), :diagnosis_in_future(date("2026-01-02"))])
+}
+
+test "a terminal illness needs twelve months or less, and a diagnosis after the first year" {
+  diagnosed = each("2021-06-15", "2026-01-01")
+  months = each(0, 12)
+  expect decided([], certified(diagnosed, months))
+    == waived([:illness_qualifies(date(diagnosed), months)])
+  expect decided([], certified(diagnosed, 13)) == denied([:life_expectancy_too_long(13)])
+  expect decided([], certified("2021-06-14", months))
+    == denied([:diagnosis_too_early(date("2021-06-14"))])
+}
+
+test "either ground is enough, whatever is wrong with the other" {
+  expect decided(["2021-01-01 2022-01-01"], certified("2021-07-01", 6)).is_waived
+  expect decided(["2022-01-01 2023-01-01"], certified("2021-01-01", 24)).is_waived
+}

@@ -1,0 +1,48 @@
+// Why looking at whole confinements finds every qualifying run of days.
+
+part of decision
+
+proof fn qualifying_is_found(issued: Date, periods: [Period], found: [Confinement]) {
+  require every each in found { is_confinement(periods, each) }
+  require every period in periods {
+    any each in found { includes(each, period) }
+  }
+
+  claim was_confined_long_enough(issued, periods)
+    == any each in found { past_first_year(issued, each.began) and each.days >= 90 }
+
+  prove every first in periods {
+    every last in periods {
+      if not is_bridged(periods, first.admitted)
+          and reaches_ninety_days(periods, first.admitted, last.discharged) {
+        any each in found { each.began == first.admitted and each.days >= 90 }
+      }
+    }
+  } by {
+    if found.first_where(each => includes(each, first)) is some(whole) {
+      time.epoch_day_round_trip(whole.began)
+      time.epoch_day_round_trip(first.admitted)
+      prove whole.began == first.admitted
+      confinement.nothing_bridges_past(periods, whole, last, last.discharged)
+      confinement.days_add_up(
+        periods,
+        epoch_day(whole.began),
+        epoch_day(last.discharged),
+        epoch_day(whole.ended),
+      )
+    }
+  }
+}
+
+proof fn confinement_finding_is_true(
+  record: Record,
+  periods: [Period],
+  as_of: Date,
+  found: Confinement,
+) {
+  require is_confinement(periods, found)
+
+  claim is_true_of(judge_confinement(record.issued, found), record, periods, as_of)
+
+  prove lasted(periods, found.began, found.days)
+}
