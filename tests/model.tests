@@ -1,0 +1,164 @@
+// Compares decisions with an examiner who walks through a calendar one day at a time.
+
+import random
+import time { Date }
+import ../decision { Decision, Finding, decide }
+import ../record { Certification, Record, Stay }
+import ../helpers { date }
+
+fn later(start: Date, days: Int) -> Date { start.plus_days(days) else panic("out of range") }
+
+fn examine(record: Record, as_of: Date) -> Decision {
+  issued = record.issued
+  anniversary = Date.of(issued.year + 1, issued.month, issued.day)
+    else Date.of(issued.year + 1, 3, 1)
+    else panic("out of range")
+
+  var findings = walk(record.stays, as_of).map(((began, days)) => {
+    if began < anniversary {
+      Finding.confinement_too_early(began)
+    } else if days.size < 90 {
+      Finding.confinement_too_short(began, days.size)
+    } else {
+      Finding.confinement_qualifies(began, days[89], days.size)
+    }
+  })
+
+  var is_waived = findings.any(finding => finding is :confinement_qualifies(_, _, _))
+  admissions = record.stays.map(stay => stay.admitted).sorted()
+  if admissions.first_where(day => day > as_of) is some(next) {
+    findings.push(:admission_in_future(next))
+  }
+
+  if record.certification is some(certification) {
+    diagnosed = certification.diagnosed
+    months = certification.life_expectancy_months
+    if diagnosed > as_of {
+      findings.push(:diagnosis_in_future(diagnosed))
+    } else if diagnosed < anniversary {
+      findings.push(:diagnosis_too_early(diagnosed))
+    } else if months <= 12 {
+      findings.push(:illness_qualifies(diagnosed, months))
+      is_waived = true
+    } else {
+      findings.push(:life_expectancy_too_long(months))
+    }
+  }
+
+  Decision { is_waived, findings }
+}
+
+// Returns the first day of each confinement, and every day that it counts.
+fn walk(stays: [Stay], as_of: Date) -> List<(Date, List<Date>)> {
+  start = stays.map(stay => stay.admitted).min() else return []
+  var found = List<(Date, List<Date>)>(), bridged_through: Date? = none
+  for day in start.through(as_of) {
+    is_inside = stays.any(stay => stay.admitted <= day < (stay.discharged else later(day, 1)))
+    if not is_inside and not stays.any(stay => stay.admitted == day or stay.discharged == day) {
+      continue
+    }
+
+    if not (bridged_through is some(last) and day <= last) { found.push((day, [])) }
+    if is_inside and day < as_of { found[found.size - 1].1.push(day) }
+    bridged_through = six_months_after(day)
+  }
+
+  found
+}
+
+fn six_months_after(day: Date) -> Date {
+  (year, month) = if day.month <= 6 {
+    (day.year, day.month + 6)
+  } else {
+    (day.year + 1, day.month - 6)
+  }
+
+  [0, 1, 2, 3].filter_map(short => Date.of(year, month, day.day - short))[0]
+}
+
+// Histories are drawn so that they often land on a rule's edge.
+type Nudge = Int where -3 <= it <= 3
+type Gap = overlap(u8) | transfer | days(u8) | about_six_months(Nudge)
+type Length = days(u8) | about_30(Nudge) | about_45(Nudge) | about_90(Nudge)
+type Visits = List<(Gap, Length)> where it.size <= 6
+type IssueDay = Int where 0 <= it <= 1500
+type Start = early(u8) | about_a_year(Nudge) | late(u8)
+type Expectancy = Int where 0 <= it <= 15
+
+data History {
+  issue_day: IssueDay,
+  start: Start,
+  visits: Visits,
+  is_still_confined: Bool,
+  illness: (Start, Expectancy)?,
+  // How long before or after the last discharge the claim is decided.
+  delay: i8,
+}
+
+fn Gap.size(self) -> Int {
+  match self {
+    :overlap(days) => -Int(days)
+    :transfer => 0
+    :days(days) => days
+    :about_six_months(nudge) => 182 + nudge
+  }
+}
+
+fn Length.size(self) -> Int {
+  match self {
+    :days(days) => days
+    :about_30(nudge) => 30 + nudge
+    :about_45(nudge) => 45 + nudge
+    :about_90(nudge) => 90 + nudge
+  }
+}
+
+fn Start.after(self, issued: Date) -> Date {
+  later(issued, match self {
+    :early(days) => 300 - 2 * Int(days)
+    :about_a_year(nudge) => 365 + nudge
+    :late(days) => 400 + Int(days)
+  })
+}
+
+// Returns the record, with its stays shuffled, and the date to decide it as of.
+fn History.written(self, seed: u64) -> (Record, Date) {
+  issued = later(date("2020-02-29"), @issue_day)
+  var stays = List<Stay>(), day = @start.after(issued)
+  for index, (gap, length) in @visits {
+    admitted = if index == 0 { day } else { later(day, gap.size()) }
+    day = later(admitted, length.size())
+    stays.push(Stay { admitted, discharged: day })
+  }
+
+  if @is_still_confined {
+    latest = stays.map(stay => stay.admitted).max() else day
+    stays.push(Stay { admitted: later(latest, 1) })
+  }
+
+  var rng = random.new(seed)
+  rng.shuffle(edit stays)
+  certification = @illness.map(((start, months)) => Certification {
+    diagnosed: start.after(issued),
+    life_expectancy_months: months,
+  })
+
+  (Record { issued, stays, certification }, later(day, @delay))
+}
+
+test "a decision agrees with a walk through the calendar" (history: History, seed: u64) {
+  (record, as_of) = history.written(seed)
+  expect decide(record, as_of) == examine(record, as_of)
+}
+
+test "they agree on a readmission at about six months, after each day of two years" {
+  for discharged in date("2023-01-01").through(date("2024-12-31")) {
+    for gap in 181..=185 {
+      first = Stay { admitted: later(discharged, -45), discharged }
+      second = Stay { admitted: later(discharged, gap), discharged: later(discharged, gap + 45) }
+      record = Record { issued: date("2020-01-01"), stays: [second, first] }
+      as_of = later(discharged, 240)
+      expect decide(record, as_of) == examine(record, as_of)
+    }
+  }
+}
