@@ -55,7 +55,14 @@ pub fn Record.next_admission(self, as_of: Date) -> Date? {
     epoch_day(date) > epoch_day(as_of) and any stay in @stays { stay.admitted == date }
   }
 
-  @stays.map(stay => stay.admitted).filter(date => date.is_after(as_of)).min()
+  claim every stay in @stays {
+    if epoch_day(stay.admitted) > epoch_day(as_of) {
+      result is some(date) and epoch_day(date) <= epoch_day(stay.admitted)
+    }
+  }
+
+  admissions = @stays.map(stay => stay.admitted)
+  admissions.filter(date => date.is_after(as_of)).min_by(date => date.day_number())
 }
 
 fn Stay.period(self, as_of: Date) -> Period? {

@@ -1,4 +1,4 @@
-// Why each step of the loop in `confinements` is right.
+// Why each step of the loop in `confinements` is right, and why it has only one right answer.
 
 part of confinement
 
@@ -145,7 +145,7 @@ proof fn gap_has_no_days(periods: [Period], from: Int, until: Int) {
   claim days_in_facility(periods, from, until) == 0
 }
 
-proof fn period_has_all_days(periods: [Period], period: Period, from: Int, until: Int) {
+pub proof fn period_has_all_days(periods: [Period], period: Period, from: Int, until: Int) {
   require periods.has(period)
   require epoch_day(period.admitted) <= from <= until <= epoch_day(period.discharged)
 
@@ -170,4 +170,96 @@ proof fn within_is_monotonic(from: Date, until: Date, later_from: Date, earlier_
 
   time.epoch_day_is_monotonic(later_from, from)
   time.epoch_day_is_monotonic(until, earlier_until)
+}
+
+pub proof fn order_is_ignored(a: [Period], b: [Period]) {
+  require every period in a { b.has(period) }
+  require every period in b { a.has(period) }
+
+  claim confinements(a) == confinements(b)
+
+  prove every found in confinements(a) { confinements(b).has(found) } by {
+    confinement_is_shared(a, b, found)
+    every_confinement_is_found(b, found)
+  }
+
+  prove every found in confinements(b) { confinements(a).has(found) } by {
+    confinement_is_shared(b, a, found)
+    every_confinement_is_found(a, found)
+  }
+
+  same_members_sorted(
+    confinements(a),
+    confinements(b),
+    (x, y) => epoch_day(x.began) < epoch_day(y.began),
+  )
+}
+
+proof fn confinement_is_shared(a: [Period], b: [Period], found: Confinement) {
+  require every period in a { b.has(period) }
+  require every period in b { a.has(period) }
+  require is_confinement(a, found)
+
+  claim is_confinement(b, found)
+
+  days_are_shared(a, b, epoch_day(found.began), epoch_day(found.ended))
+  if found.ninetieth_day is some(date) {
+    days_are_shared(a, b, epoch_day(found.began), epoch_day(date))
+  }
+}
+
+proof fn days_are_shared(a: [Period], b: [Period], from: Int, until: Int) {
+  require every period in a { b.has(period) }
+  require every period in b { a.has(period) }
+
+  claim days_in_facility(a, from, until) == days_in_facility(b, from, until)
+
+  prove every day in from..until { is_in_facility(a, day) == is_in_facility(b, day) }
+}
+
+proof fn every_confinement_is_found(periods: [Period], wanted: Confinement) {
+  require is_confinement(periods, wanted)
+
+  claim confinements(periods).has(wanted)
+
+  if periods.first_where(period => period.admitted == wanted.began) is some(first)
+      and confinements(periods).first_where(each => includes(each, first)) is some(found) {
+    time.epoch_day_round_trip(found.began)
+    time.epoch_day_round_trip(wanted.began)
+    prove found.began == wanted.began
+    ends_no_later(periods, found, wanted)
+    ends_no_later(periods, wanted, found)
+    time.epoch_day_round_trip(found.ended)
+    time.epoch_day_round_trip(wanted.ended)
+    prove found.ended == wanted.ended
+    if found.ninetieth_day is some(x) and wanted.ninetieth_day is some(y) {
+      ninetieth_is_no_later(periods, found.began, x, y)
+      ninetieth_is_no_later(periods, found.began, y, x)
+      time.epoch_day_round_trip(x)
+      time.epoch_day_round_trip(y)
+    }
+
+    prove found == wanted
+  }
+}
+
+proof fn ends_no_later(periods: [Period], a: Confinement, b: Confinement) {
+  require is_confinement(periods, a), is_confinement(periods, b), a.began == b.began
+
+  claim epoch_day(a.ended) <= epoch_day(b.ended)
+
+  if periods.first_where(period => period.discharged == a.ended) is some(last) {
+    nothing_bridges_past(periods, b, last, a.ended)
+  }
+}
+
+proof fn ninetieth_is_no_later(periods: [Period], began: Date, a: Date, b: Date) {
+  require is_ninetieth_day(periods, began, a), is_ninetieth_day(periods, began, b)
+
+  claim epoch_day(a) <= epoch_day(b)
+
+  if epoch_day(b) < epoch_day(a) {
+    days_add_up(periods, epoch_day(began), epoch_day(b), epoch_day(a))
+    prove days_in_facility(periods, epoch_day(b), epoch_day(a)) >= 1
+  }
 }

@@ -2,7 +2,7 @@
 
 part of decision
 
-proof fn qualifying_is_found(issued: Date, periods: [Period], found: [Confinement]) {
+pub proof fn qualifying_is_found(issued: Date, periods: [Period], found: [Confinement]) {
   require every each in found { is_confinement(periods, each) }
   require every period in periods {
     any each in found { includes(each, period) }

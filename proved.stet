@@ -1,0 +1,137 @@
+// Laws about whole decisions. This file is only here for its proofs.
+
+import time { Date, epoch_day }
+import ./confinement { confinements, days_in_facility, includes, is_in_facility }
+import ./dates
+import ./decision { decide }
+import ./record { Record, Stay, is_elapsed_part }
+
+// The harms that must never happen, in plain days and in terms of the record as it was written.
+
+spec fn days_after_issue(record: Record, date: Date) -> Int {
+  epoch_day(date) - epoch_day(record.issued)
+}
+
+spec fn covers(stay: Stay, day: Int) -> Bool {
+  epoch_day(stay.admitted) <= day
+    and (stay.discharged is not some(discharged) or day < epoch_day(discharged))
+}
+
+// Nobody is waived for confinement without 90 different days in a facility, all of them already
+// past, and none within 365 days of the contract's issue.
+pub proof fn no_waiver_without_ninety_real_days(record: Record, as_of: Date) {
+  require record.certification is none
+
+  spec from = epoch_day(record.issued) + 365
+  spec until = epoch_day(as_of)
+
+  claim if decide(record, as_of).is_waived {
+    range_list(from, until).count(day => any stay in record.stays { covers(stay, day) }) >= 90
+  }
+
+  periods = record.periods(as_of)
+  prove every first in periods {
+    every last in periods {
+      if dates.past_first_year(record.issued, first.admitted)
+          and decision.reaches_ninety_days(periods, first.admitted, last.discharged) {
+        days_in_facility(periods, from, until) >= 90
+      }
+    }
+  } by {
+    dates.first_year_lasts_a_year(record.issued, first.admitted)
+    confinement.days_add_up(periods, from, epoch_day(first.admitted), epoch_day(last.discharged))
+    confinement.days_add_up(periods, from, epoch_day(last.discharged), until)
+  }
+
+  prove if decide(record, as_of).is_waived { days_in_facility(periods, from, until) >= 90 }
+  facility_days_are_recorded(record, as_of, from)
+}
+
+proof fn facility_days_are_recorded(record: Record, as_of: Date, from: Int) {
+  spec periods = record.periods(as_of)
+  spec until = epoch_day(as_of)
+
+  claim days_in_facility(periods, from, until)
+    == range_list(from, until).count(day => any stay in record.stays { covers(stay, day) })
+
+  prove every day in from..until {
+    is_in_facility(periods, day) == any stay in record.stays { covers(stay, day) }
+  }
+}
+
+// Nobody is waived if all that they claim for began within 365 days of the contract's issue.
+pub proof fn no_waiver_from_the_first_year(record: Record, as_of: Date) {
+  require every stay in record.stays { days_after_issue(record, stay.admitted) < 365 }
+  require if record.certification is some(certification) {
+    days_after_issue(record, certification.diagnosed) < 365
+  }
+
+  claim not decide(record, as_of).is_waived
+
+  prove every stay in record.stays { not dates.past_first_year(record.issued, stay.admitted) } by {
+    dates.first_year_lasts_a_year(record.issued, stay.admitted)
+  }
+
+  if record.certification is some(certification) {
+    dates.first_year_lasts_a_year(record.issued, certification.diagnosed)
+  }
+}
+
+// An owner who was first admitted after the first year, and has had a stay of 90 days, is never
+// denied, whatever else the record lists.
+pub proof fn a_long_stay_is_never_denied(record: Record, as_of: Date, long: Stay) {
+  require every stay in record.stays { days_after_issue(record, stay.admitted) >= 366 }
+  require record.stays.has(long)
+  require epoch_day(long.admitted) + 90 <= epoch_day(as_of)
+  require covers(long, epoch_day(long.admitted) + 89)
+
+  claim decide(record, as_of).is_waived
+
+  periods = record.periods(as_of)
+  found = confinements(periods)
+  decision.qualifying_is_found(record.issued, periods, found)
+  if periods.first_where(each => is_elapsed_part(each, long, as_of)) is some(period)
+      and found.first_where(each => includes(each, period)) is some(whole) {
+    admitted = epoch_day(period.admitted)
+    discharged = epoch_day(period.discharged)
+    dates.first_year_lasts_a_year(record.issued, whole.began)
+    confinement.period_has_all_days(periods, period, admitted, discharged)
+    confinement.days_add_up(periods, epoch_day(whole.began), admitted, discharged)
+    confinement.days_add_up(periods, epoch_day(whole.began), discharged, epoch_day(whole.ended))
+  }
+}
+
+// The whole decision, with its findings, depends only on which stays a record lists. Their order
+// makes no difference, and nor does listing one twice.
+pub proof fn order_of_stays_is_ignored(a: Record, b: Record, as_of: Date) {
+  require a.issued == b.issued, a.certification == b.certification
+  require every stay in a.stays { b.stays.has(stay) }
+  require every stay in b.stays { a.stays.has(stay) }
+
+  claim decide(a, as_of) == decide(b, as_of)
+
+  periods_are_shared(a, b, as_of)
+  periods_are_shared(b, a, as_of)
+  confinement.order_is_ignored(a.periods(as_of), b.periods(as_of))
+  if a.next_admission(as_of) is some(x) and b.next_admission(as_of) is some(y) {
+    time.epoch_day_round_trip(x)
+    time.epoch_day_round_trip(y)
+  }
+
+  prove a.next_admission(as_of) == b.next_admission(as_of)
+}
+
+proof fn periods_are_shared(a: Record, b: Record, as_of: Date) {
+  require every stay in a.stays { b.stays.has(stay) }
+
+  claim every period in a.periods(as_of) { b.periods(as_of).has(period) }
+
+  prove every p in a.periods(as_of) {
+    every q in b.periods(as_of) {
+      if epoch_day(p.discharged) == epoch_day(q.discharged) { p.discharged == q.discharged }
+    }
+  } by {
+    time.epoch_day_round_trip(p.discharged)
+    time.epoch_day_round_trip(q.discharged)
+  }
+}
