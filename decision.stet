@@ -5,7 +5,7 @@ part proofs/decision
 import time { Date, epoch_day }
 import ./confinement {
   Confinement, Period, confinements, begins_on, days_in_facility, ends_on, includes, is_bridged,
-  is_confinement, is_ninetieth_day, is_unbroken,
+  is_confinement, is_ninetieth_day, is_unbroken, required_days,
 }
 import ./dates { is_after_first_year, past_first_year }
 import ./record { Certification, Record }
@@ -29,6 +29,38 @@ pub type Finding =
 
 pub fn Finding.qualifies(self) -> Bool {
   self is :confinement_qualifies(_, _, _) | :illness_qualifies(_, _)
+}
+
+pub Finding is Shown {
+  fn text(self) -> Text {
+    match self {
+      :confinement_qualifies(began, ninetieth_day, days) => "The confinement from {began} reached {required_days} days on {ninetieth_day}, and has {days} in all."
+      :confinement_too_early(began) =>
+        "The confinement from {began} began before the first contract year was over."
+      :confinement_too_short(began, days) =>
+        "The confinement from {began} has {days} of the {required_days} days needed."
+      :admission_in_future(admitted) => "Stays from {admitted} on are still in the future."
+      :illness_qualifies(diagnosed, months) => "The illness diagnosed on {diagnosed} has a life expectancy of {months.with_noun("month", "months")}."
+      :diagnosis_too_early(diagnosed) =>
+        "The diagnosis on {diagnosed} came before the first contract year was over."
+      :life_expectancy_too_long(months) =>
+        "The life expectancy of {months} months is more than {max_life_expectancy_months}."
+      :diagnosis_in_future(diagnosed) => "The diagnosis on {diagnosed} is still in the future."
+    }
+  }
+}
+
+// The verdict, and then the findings that it rests on.
+pub Decision is Shown {
+  fn text(self) -> Text {
+    if @findings.is_empty() {
+      return "Denied. The record has no stay and no certification."
+    }
+
+    verdict = if @is_waived { "Waived" } else { "Denied" }
+    reasons = @findings.filter(finding => finding.qualifies() == @is_waived)
+    "{verdict}. {reasons.map(finding => finding.text()).join(" ")}"
+  }
 }
 
 pub fn decide(record: Record, as_of: Date) -> Decision {

@@ -70,3 +70,24 @@ test "either ground is enough, whatever is wrong with the other" {
   expect decided(["2021-01-01 2022-01-01"], certified("2021-07-01", 6)).is_waived
   expect decided(["2022-01-01 2023-01-01"], certified("2021-01-01", 24)).is_waived
 }
+
+test "a waiver is worded with its grounds and their dates" {
+  stays = ["2021-01-01 2021-02-01", "2024-01-01 2024-05-01"]
+  expect "{decided(stays, certified("2024-02-01", 1))}"
+    == "Waived. The confinement from 2024-01-01 reached 90 days on 2024-03-30, and has 121 in all."
+      + " The illness diagnosed on 2024-02-01 has a life expectancy of 1 month."
+}
+
+test "a denial is worded with every reason for it" {
+  stays = ["2021-01-01 2021-02-01", "2024-01-01 2024-02-01", "2027-01-01"]
+  expect "{decided(stays, certified("2024-02-01", 18))}"
+    == "Denied. The confinement from 2021-01-01 began before the first contract year was over."
+      + " The confinement from 2024-01-01 has 31 of the 90 days needed."
+      + " Stays from 2027-01-01 on are still in the future."
+      + " The life expectancy of 18 months is more than 12."
+  expect "{decided([], certified("2021-02-01", 6))}"
+    == "Denied. The diagnosis on 2021-02-01 came before the first contract year was over."
+  expect "{decided([], certified("2026-02-01", 6))}"
+    == "Denied. The diagnosis on 2026-02-01 is still in the future."
+  expect "{decided([])}" == "Denied. The record has no stay and no certification."
+}
