@@ -14,6 +14,7 @@ pub data Period { admitted: Date, discharged: Date }
 // One or more periods, each of which began within six months of an earlier one's discharge. `days`
 // leaves out the gaps between them.
 pub data Confinement { began: Date, ended: Date, days: Int, ninetieth_day: Date? }
+  where 0 <= days <= ended.day_number() - began.day_number()
 
 // Returns the confinements that the periods make up, earliest first. The periods may come in any
 // order, and may overlap.

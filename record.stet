@@ -35,7 +35,7 @@ fn lacks_a_discharge(stays: [Stay]) -> Bool {
 }
 
 // The owner's time in facilities up to `as_of`.
-pub fn Record.periods(self, as_of: Date) -> List<Period> {
+internal fn Record.periods(self, as_of: Date) -> List<Period> {
   claim every period in result {
     any stay in @stays { is_elapsed_part(period, stay, as_of) }
   }
@@ -50,7 +50,7 @@ pub fn Record.periods(self, as_of: Date) -> List<Period> {
 }
 
 // The earliest admission after `as_of`.
-pub fn Record.next_admission(self, as_of: Date) -> Date? {
+internal fn Record.next_admission(self, as_of: Date) -> Date? {
   claim if result is some(date) {
     epoch_day(date) > epoch_day(as_of) and any stay in @stays { stay.admitted == date }
   }

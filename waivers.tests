@@ -1,0 +1,78 @@
+import system { FakeDisk }
+import tasks
+import ./helpers { date }
+
+with Fs, Disk, FileInfo, FileControl = FakeDisk.new()
+
+const long_stay =
+  `{"issued":"2020-01-15","stays":[{"admitted":"2024-01-01","discharged":"2024-04-01"}]}`
+
+const short_stay =
+  `{"issued":"2020-01-15","stays":[{"admitted":"2024-04-01","discharged":"2024-06-01"}]}`
+
+const waived =
+  "Waived. The confinement from 2024-01-01 reached 90 days on 2024-03-30, and has 91 in all."
+
+const denied = "Denied. The confinement from 2024-04-01 has 61 of the 90 days needed."
+
+fn put(file: Str, contents: Str) { Fs.write_file(file, contents) }
+
+fn register() -> List<Text> {
+  decide_folder(grants.fake_folder().readable, date("2026-01-01")).map(entry => "{entry}")
+}
+
+test "an empty folder has no claims" { expect register().is_empty() }
+
+test "each file is decided by itself, in whatever order they were written" {
+  files = [("a.json", long_stay), ("b.json", short_stay), ("c.json", short_stay)]
+  for index in each([0, 1, 2], [0, 2, 1], [1, 0, 2], [1, 2, 0], [2, 0, 1], [2, 1, 0]) {
+    put(files[index].0, files[index].1)
+  }
+
+  expect register() == ["a.json: {waived}", "b.json: {denied}", "c.json: {denied}"]
+}
+
+test "whatever can't be decided is reported, and the rest are still decided" {
+  put("a.json", `{"issued":"2020-02-30"}`)
+  put("b.json", long_stay)
+  Fs.denied.push("b.json")
+  put("c/inner.json", long_stay)
+  put("d.txt", "")
+  put("e.JSON", long_stay)
+  expect register() == [
+    `a.json: Not decided. The record isn't valid: "issued": must be a date, such as 2026-01-02`,
+    `b.json: Not decided. The file can't be read: "b.json": access is denied`,
+    `c: Not decided. The file can't be read: "c": it's a folder`,
+    "d.txt: Not decided. The record isn't valid: must be JSON, but is empty",
+    "e.JSON: {waived}",
+  ]
+}
+
+test "a hidden file isn't a claim" {
+  put(".DS_Store", "junk")
+  expect register().is_empty()
+}
+
+test "a folder that can't be listed isn't taken for an empty one" {
+  expect decide_folder(grants.readable("nowhere"), date("2026-01-01")) fails io.Error {
+    reason: :missing,
+    ..,
+  }
+}
+
+test "a cancel fails the call, and isn't blamed on a file" {
+  put("a.json", long_stay)
+  Fs.read.answer_next(:canceled)
+  expect register() fails io.Error { reason: :canceled, .. }
+}
+
+test "a failing disk never changes a decision or loses a claim" {
+  put("a.json", long_stay)
+  put("b.json", short_stay)
+  simulate(() => {
+    lines = register() catch _ { return }
+    expect lines.size == 2
+    expect lines[0] == "a.json: {waived}" or lines[0].starts_with("a.json: Not decided. The file")
+    expect lines[1] == "b.json: {denied}" or lines[1].starts_with("b.json: Not decided. The file")
+  })
+}
