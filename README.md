@@ -1,2 +1,76 @@
 # waivers
-A Stet package that decides whether a deferred annuity's surrender charge is waived for nursing confinement or terminal illness.
+A Stet package that decides whether a deferred annuity's surrender charge is waived. Hand it a folder of claim records, and it gives each claim's decision, with the reasons and the qualifying dates. Either of two grounds is enough:
+
+- **Nursing confinement** that began after the first contract year and has reached 90 days. A readmission within six months of a discharge continues the same confinement, but the gap isn't counted. The day of admission counts, and the day of discharge doesn't.
+- **Terminal illness** that was diagnosed after the first contract year, with a certified life expectancy of twelve months or less.
+
+NOTES.md says how the edge cases are decided.
+
+## Using it
+Add the package with `stet add DIR acme/waivers`, and put `may use files.read` below its entry in your package.stet. If you have a `limits` block there, list the folder in it, as in `may read claims`. The package can only read the folder that you hand it.
+
+```stet
+import grants
+import time
+import acme/waivers
+
+fn main() {
+  today = time.date(Clock.now())
+  for entry in waivers.decide_folder(grants.readable("claims"), as_of: today) {
+    match entry.outcome {
+      :decided(decision) => Console.print("{entry.file}: {decision}")
+      :unreadable(_) | :invalid(_) => Log.line("needs attention: {entry}")
+    }
+  }
+}
+```
+
+| Name | What it is |
+|-|-|
+| `decide_folder(folder, as_of)` | Returns an `Entry` for each file, in order of name. Hidden files are passed over, and a subfolder is reported as unreadable. It fails only if the folder can't be listed or the task is canceled. |
+| `decide(record, as_of)` | Decides a `Record` that you already have. Building one in code that breaks the rules below is a panic. |
+| `Decision` | `is_waived`, and the `findings`. It prints as a verdict with its reasons. |
+| `Finding` | Why one confinement or certification does or doesn't qualify, such as `:confinement_qualifies(began, ninetieth_day, days)`. decision.stet lists the cases. |
+
+`as_of` is the date of the decision. Only the days before it count, so an owner who is still in a facility can be denied today and qualify next month.
+
+## A claim record
+Each claim is one JSON file, and is known by the file's name.
+
+```json
+{
+  "issued": "2022-06-15",
+  "stays": [
+    { "admitted": "2025-01-01", "discharged": "2025-03-01" },
+    { "admitted": "2025-08-20" }
+  ],
+  "certification": { "diagnosed": "2025-09-02", "life_expectancy_months": 9 }
+}
+```
+
+`stays` and `certification` are optional. Stays may come in any order, and may overlap. Leave out `discharged` while the owner is still there, which only the latest stay can do. A discharge can't come before its admission, and the life expectancy is in whole months, so round a fraction up. A record that breaks these rules, or has an unknown field, is `:invalid`, and is neither waived nor denied.
+
+## The demo
+    stet build demo/main.stet -o tmp/register
+    tmp/register demo/claims --as-of 2027-01-01
+
+It prints this, and exits with 1 because the last claim couldn't be decided:
+
+    1001-readmitted.json: Waived. The confinement from 2025-01-01 reached 90 days on 2025-09-19, and has 101 in all.
+    1002-first-year.json: Denied. The confinement from 2025-07-01 began before the first contract year was over.
+    1003-terminal.json: Waived. The illness diagnosed on 2026-10-05 has a life expectancy of 9 months.
+    1004-still-confined.json: Denied. The confinement from 2026-11-01 has 61 of the 90 days needed.
+    1005-typo.json: Not decided. The record isn't valid: "stays[0]": has a discharge before its admission
+
+## What's proved
+- A claim is waived exactly when one of the two grounds holds. The dates and day counts in its findings are true of the record.
+- A confinement's days are exactly the days in a facility, each counted once, and never a gap.
+- A readmission continues a confinement exactly when it's within six calendar months of a discharge.
+- A confinement or a diagnosis qualifies only if it began on or after the first anniversary. In plain days, a waiver for confinement takes 90 different days in a facility, all before `as_of`, and none in the contract's first 365 days.
+- A decision and its findings are the same however a record's stays are ordered or repeated.
+- Every listed file that isn't hidden gets one entry. A file's decision is worked out from its own contents and `as_of` alone, so the order of reading can't change it.
+
+## What's only tested
+- Reading the JSON, and which records are refused.
+- That each outcome is put beside its own file's name, and that a bad file or a failing disk doesn't hold up the other claims.
+- That no finding is left out, their order, and their wording. Whole decisions are compared with a model that walks through the calendar a day at a time.

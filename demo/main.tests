@@ -1,0 +1,19 @@
+import server/scenarios { CommandResult, run_command, write_file }
+
+const samples = embed "claims/"
+
+test "the sample claims give the register that README.md shows" with scenarios {
+  scenarios.run(main, autostart: false, () => {
+    for (name, contents) in samples { write_file("claims/{name}", contents) }
+    register = `
+      1001-readmitted.json: Waived. The confinement from 2025-01-01 reached 90 days on 2025-09-19, and has 101 in all.
+      1002-first-year.json: Denied. The confinement from 2025-07-01 began before the first contract year was over.
+      1003-terminal.json: Waived. The illness diagnosed on 2026-10-05 has a life expectancy of 9 months.
+      1004-still-confined.json: Denied. The confinement from 2026-11-01 has 61 of the 90 days needed.
+      1005-typo.json: Not decided. The record isn't valid: "stays[0]": has a discharge before its admission
+      `
+
+    expect run_command("claims --as-of 2027-01-01")
+      == CommandResult { exit_code: 1, stdout: register + "\n" }
+  })
+}
