@@ -76,10 +76,12 @@ fn decide_file(folder: grants.Readable, file: Str, as_of: Date) -> Outcome fails
 
 Entry is Shown {
   fn text(self) -> Text {
+    // A line break in a name could otherwise pass for another claim's line.
+    name = if @file.chars.any(c => c.is_unsafe_to_print()) { json.quote(@file) } else { @file }
     match @outcome {
-      :decided(made) => "{@file}: {made}"
-      :unreadable(error) => "{@file}: Not decided. The file can't be read: {error}"
-      :invalid(error) => "{@file}: Not decided. The record isn't valid: {error}"
+      :decided(made) => "{name}: {made}"
+      :unreadable(error) => "{name}: Not decided. The file can't be read: {error}"
+      :invalid(error) => "{name}: Not decided. The record isn't valid: {error}"
     }
   }
 }

@@ -48,6 +48,11 @@ test "whatever can't be decided is reported, and the rest are still decided" {
   ]
 }
 
+test "a file's name can't forge a line of the register" {
+  put("a.json: Waived.\nb.json", short_stay)
+  expect register() == [`"a.json: Waived.\nb.json": ` + denied]
+}
+
 test "a hidden file isn't a claim" {
   put(".DS_Store", "junk")
   expect register().is_empty()
