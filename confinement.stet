@@ -32,16 +32,13 @@ pub fn confinements(periods: [Period]) -> List<Confinement> {
   proof starting_is_right(periods, first)
   for at, period in in_order {
     invariant every found in finished { is_confinement(periods, found) }
+
+    // Only the latest confinement can still grow, and it's right as far as it goes.
     invariant is_under_way(periods, current)
     invariant every p in in_order[..at] { epoch_day(p.discharged) <= epoch_day(current.ended) }
     invariant every p in in_order[at..] { epoch_day(current.began) <= epoch_day(p.admitted) }
     invariant every p in in_order[..at] {
       includes(current, p) or any found in finished { includes(found, p) }
-    }
-
-    invariant every found in finished { epoch_day(found.ended) < epoch_day(current.began) }
-    invariant every i in 1..finished.size {
-      epoch_day(finished[i - 1].ended) < epoch_day(finished[i].began)
     }
 
     prove periods.has(period) and comes_next(periods, current, period)

@@ -43,7 +43,6 @@ pub proof fn no_waiver_without_ninety_real_days(record: Record, as_of: Date) {
     confinement.days_add_up(periods, from, epoch_day(last.discharged), until)
   }
 
-  prove if decide(record, as_of).is_waived { days_in_facility(periods, from, until) >= 90 }
   facility_days_are_recorded(record, as_of, from)
 }
 
@@ -98,6 +97,10 @@ pub proof fn a_long_stay_is_never_denied(record: Record, as_of: Date, long: Stay
     confinement.period_has_all_days(periods, period, admitted, discharged)
     confinement.days_add_up(periods, epoch_day(whole.began), admitted, discharged)
     confinement.days_add_up(periods, epoch_day(whole.began), discharged, epoch_day(whole.ended))
+
+    // The confinement that holds the long stay is the one that qualifies.
+    prove whole.days >= 90 and dates.past_first_year(record.issued, whole.began)
+    prove decision.was_confined_long_enough(record.issued, periods)
   }
 }
 
@@ -110,28 +113,7 @@ pub proof fn order_of_stays_is_ignored(a: Record, b: Record, as_of: Date) {
 
   claim decide(a, as_of) == decide(b, as_of)
 
-  periods_are_shared(a, b, as_of)
-  periods_are_shared(b, a, as_of)
   confinement.order_is_ignored(a.periods(as_of), b.periods(as_of))
-  if a.next_admission(as_of) is some(x) and b.next_admission(as_of) is some(y) {
-    time.epoch_day_round_trip(x)
-    time.epoch_day_round_trip(y)
-  }
 
   prove a.next_admission(as_of) == b.next_admission(as_of)
-}
-
-proof fn periods_are_shared(a: Record, b: Record, as_of: Date) {
-  require every stay in a.stays { b.stays.has(stay) }
-
-  claim every period in a.periods(as_of) { b.periods(as_of).has(period) }
-
-  prove every p in a.periods(as_of) {
-    every q in b.periods(as_of) {
-      if epoch_day(p.discharged) == epoch_day(q.discharged) { p.discharged == q.discharged }
-    }
-  } by {
-    time.epoch_day_round_trip(p.discharged)
-    time.epoch_day_round_trip(q.discharged)
-  }
 }

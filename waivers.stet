@@ -47,9 +47,7 @@ pub fn decide_folder(folder: grants.Readable, as_of: Date) -> List<Entry> fails 
 
   files = folder.list_names(".").filter(name => not name.starts_with("."))
   var register = List<Entry>()
-  for at, file in files {
-    invariant register.map(entry => entry.file) == files[..at]
-
+  for file in files {
     register.push(Entry { file, outcome: decide_file(folder, file, as_of) })
   }
 

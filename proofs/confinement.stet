@@ -24,16 +24,6 @@ proof fn starting_is_right(periods: [Period], first: Period) {
   claim is_under_way(periods, Confinement.new(first))
   claim Confinement.new(first).began == first.admitted
   claim Confinement.new(first).ended == first.discharged
-
-  empty = Confinement { began: first.admitted, ended: first.admitted, days: 0, ninetieth_day: none }
-  counting_is_right(periods, empty, first)
-  prove every period in periods {
-    if epoch_day(first.admitted) < epoch_day(period.admitted) <= epoch_day(first.discharged) {
-      is_bridged(periods, period.admitted)
-    }
-  } by {
-    earlier_admission_is_within(first.discharged, period.admitted)
-  }
 }
 
 proof fn extending_is_right(periods: [Period], current: Confinement, next: Period) {
@@ -43,14 +33,6 @@ proof fn extending_is_right(periods: [Period], current: Confinement, next: Perio
   claim is_under_way(periods, current.extended_by(next))
 
   counting_is_right(periods, current, next)
-  prove every period in periods {
-    if epoch_day(current.ended) < epoch_day(period.admitted) <= epoch_day(next.discharged) {
-      is_bridged(periods, period.admitted)
-    }
-  } by {
-    earlier_admission_is_within(next.discharged, period.admitted)
-    within_is_monotonic(current.ended, next.admitted, current.ended, period.admitted)
-  }
 }
 
 proof fn breaking_is_right(periods: [Period], current: Confinement, next: Period) {
@@ -59,23 +41,6 @@ proof fn breaking_is_right(periods: [Period], current: Confinement, next: Period
 
   claim is_confinement(periods, current) and not is_bridged(periods, next.admitted)
   claim epoch_day(current.ended) < epoch_day(next.admitted)
-
-  earlier_admission_is_within(current.ended, next.admitted)
-  prove every period in periods {
-    if epoch_day(next.admitted) <= epoch_day(period.admitted) {
-      not within_six_months(current.ended, period.admitted)
-    }
-  } by {
-    within_is_monotonic(current.ended, period.admitted, current.ended, next.admitted)
-  }
-
-  prove every period in periods {
-    if epoch_day(period.discharged) <= epoch_day(current.ended) {
-      not within_six_months(period.discharged, next.admitted)
-    }
-  } by {
-    within_is_monotonic(period.discharged, next.admitted, current.ended, next.admitted)
-  }
 }
 
 proof fn counting_is_right(periods: [Period], current: Confinement, next: Period) {
@@ -88,17 +53,12 @@ proof fn counting_is_right(periods: [Period], current: Confinement, next: Period
   from = max(epoch_day(next.admitted), ended)
   until = epoch_day(next.discharged)
   if from <= until {
-    prove days_in_facility(periods, ended, from) == 0 by { gap_has_no_days(periods, ended, from) }
-    days_add_up(periods, began, ended, from)
+    prove days_in_facility(periods, ended, from) == 0
     days_add_up(periods, began, from, until)
     period_has_all_days(periods, next, from, until)
     if current.days < 90 <= current.days + until - from {
       ninetieth = from + 89 - current.days
-      days_add_up(periods, began, from, ninetieth)
       period_has_all_days(periods, next, from, ninetieth)
-      time.epoch_day_round_trip(next.discharged)
-      time.epoch_day_round_trip(next.admitted)
-      time.date_round_trip_from_day(ninetieth)
     }
   }
 }
@@ -123,13 +83,11 @@ pub proof fn nothing_bridges_past(
 
   claim epoch_day(last.discharged) <= epoch_day(found.ended)
 
-  earlier_admission_is_within(found.ended, last.admitted)
   if epoch_day(found.ended) < epoch_day(last.admitted) {
     if periods.first_where(
       p => epoch_day(p.admitted) < epoch_day(last.admitted)
         and within_six_months(p.discharged, last.admitted)
     ) is some(earlier) {
-      earlier_admission_is_within(found.ended, earlier.admitted)
       if epoch_day(found.ended) < epoch_day(earlier.admitted) {
         nothing_bridges_past(periods, found, earlier, until)
       }
@@ -139,25 +97,11 @@ pub proof fn nothing_bridges_past(
   }
 }
 
-proof fn gap_has_no_days(periods: [Period], from: Int, until: Int) {
-  require every day in from..until { not is_in_facility(periods, day) }
-
-  claim days_in_facility(periods, from, until) == 0
-}
-
 pub proof fn period_has_all_days(periods: [Period], period: Period, from: Int, until: Int) {
   require periods.has(period)
   require epoch_day(period.admitted) <= from <= until <= epoch_day(period.discharged)
 
   claim days_in_facility(periods, from, until) == until - from
-
-  prove every day in from..until { is_in_facility(periods, day) }
-}
-
-proof fn earlier_admission_is_within(discharged: Date, admitted: Date) {
-  claim if epoch_day(admitted) <= epoch_day(discharged) { within_six_months(discharged, admitted) }
-
-  time.epoch_day_is_monotonic(discharged, admitted)
 }
 
 // A gap that lies inside a bridged one is bridged too.
@@ -167,9 +111,6 @@ proof fn within_is_monotonic(from: Date, until: Date, later_from: Date, earlier_
       and epoch_day(earlier_until) <= epoch_day(until) {
     within_six_months(later_from, earlier_until)
   }
-
-  time.epoch_day_is_monotonic(later_from, from)
-  time.epoch_day_is_monotonic(until, earlier_until)
 }
 
 pub proof fn order_is_ignored(a: [Period], b: [Period]) {
@@ -185,6 +126,8 @@ pub proof fn order_is_ignored(a: [Period], b: [Period]) {
 
   prove every found in confinements(b) { confinements(a).has(found) } by {
     confinement_is_shared(b, a, found)
+
+    // This is the same argument, the other way around.
     every_confinement_is_found(a, found)
   }
 
@@ -229,8 +172,6 @@ proof fn every_confinement_is_found(periods: [Period], wanted: Confinement) {
     prove found.began == wanted.began
     ends_no_later(periods, found, wanted)
     ends_no_later(periods, wanted, found)
-    time.epoch_day_round_trip(found.ended)
-    time.epoch_day_round_trip(wanted.ended)
     prove found.ended == wanted.ended
     if found.ninetieth_day is some(x) and wanted.ninetieth_day is some(y) {
       ninetieth_is_no_later(periods, found.began, x, y)

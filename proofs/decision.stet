@@ -43,6 +43,4 @@ proof fn confinement_finding_is_true(
   require is_confinement(periods, found)
 
   claim is_true_of(judge_confinement(record.issued, found), record, periods, as_of)
-
-  prove lasted(periods, found.began, found.days)
 }
