@@ -72,5 +72,5 @@ It prints this, and exits with 1 because the last claim couldn't be decided:
 
 ## What's only tested
 - Reading the JSON, and which records are refused.
-- That each outcome is put beside its own file's name, and that a bad file or a failing disk doesn't hold up the other claims.
+- That a bad file or a failing disk doesn't hold up the other claims.
 - That no finding is left out, their order, and their wording. Whole decisions are compared with a model that walks through the calendar a day at a time.

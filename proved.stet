@@ -20,7 +20,7 @@ spec fn covers(stay: Stay, day: Int) -> Bool {
 // Nobody is waived for confinement without 90 different days in a facility, all of them already
 // past, and none within 365 days of the contract's issue.
 pub proof fn no_waiver_without_ninety_real_days(record: Record, as_of: Date) {
-  require record.certification is none
+  require not decision.is_terminally_ill(record, as_of)
 
   spec from = epoch_day(record.issued) + 365
   spec until = epoch_day(as_of)
@@ -93,6 +93,9 @@ pub proof fn a_long_stay_is_never_denied(record: Record, as_of: Date, long: Stay
       and found.first_where(each => includes(each, period)) is some(whole) {
     admitted = epoch_day(period.admitted)
     discharged = epoch_day(period.discharged)
+
+    // The confinement began with one of the record's admissions.
+    prove any stay in record.stays { stay.admitted == whole.began }
     dates.first_year_lasts_a_year(record.issued, whole.began)
     confinement.period_has_all_days(periods, period, admitted, discharged)
     confinement.days_add_up(periods, epoch_day(whole.began), admitted, discharged)

@@ -32,6 +32,8 @@ pub type Outcome = decided(Decision) | unreadable(io.Error) | invalid(json.Error
 
 // Decides one claim. Only the days before `as_of` count.
 pub fn decide(claim_record: Record, as_of: Date) -> Decision {
+  claim result == decision.decide(claim_record, as_of)
+
   decision.decide(claim_record, as_of)
 }
 
@@ -42,6 +44,14 @@ pub fn decide_folder(folder: grants.Readable, as_of: Date) -> List<Entry> fails 
   claim if succeeds {
     any grants.Readable.list_names(_, _) returned names {
       result.map(entry => entry.file) == names.filter(name => not name.starts_with("."))
+    }
+  }
+
+  claim if succeeds {
+    every entry in result {
+      any decide_file(_, file, date) returned outcome {
+        file == entry.file and date == as_of and identical(outcome, entry.outcome)
+      }
     }
   }
 
