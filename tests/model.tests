@@ -79,7 +79,7 @@ fn six_months_after(day: Date) -> Date {
 // Histories are drawn so that they often land on a rule's edge.
 type Nudge = Int where -3 <= it <= 3
 type Gap = overlap(u8) | transfer | days(u8) | about_six_months(Nudge)
-type Length = days(u8) | about_30(Nudge) | about_45(Nudge) | about_90(Nudge)
+type Length = same_day | days(u8) | about_30(Nudge) | about_45(Nudge) | about_90(Nudge)
 type Visits = List<(Gap, Length)> where it.size <= 6
 type IssueDay = Int where 0 <= it <= 1500
 type Start = early(u8) | about_a_year(Nudge) | late(u8)
@@ -107,6 +107,7 @@ fn Gap.size(self) -> Int {
 fn Length.size(self) -> Int {
   match self {
     :days(days) => days
+    :same_day => 0
     :about_30(nudge) => 30 + nudge
     :about_45(nudge) => 45 + nudge
     :about_90(nudge) => 90 + nudge
