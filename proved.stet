@@ -91,19 +91,11 @@ pub proof fn a_long_stay_is_never_denied(record: Record, as_of: Date, long: Stay
   decision.qualifying_is_found(record.issued, periods, found)
   if periods.first_where(each => is_elapsed_part(each, long, as_of)) is some(period)
       and found.first_where(each => includes(each, period)) is some(whole) {
-    admitted = epoch_day(period.admitted)
-    discharged = epoch_day(period.discharged)
-
-    // The confinement began with one of the record's admissions.
+    // The confinement that holds the long stay is the one that qualifies.
+    confinement.includes_all_its_days(periods, whole, period)
     prove any stay in record.stays { stay.admitted == whole.began }
     dates.first_year_lasts_a_year(record.issued, whole.began)
-    confinement.period_has_all_days(periods, period, admitted, discharged)
-    confinement.days_add_up(periods, epoch_day(whole.began), admitted, discharged)
-    confinement.days_add_up(periods, epoch_day(whole.began), discharged, epoch_day(whole.ended))
-
-    // The confinement that holds the long stay is the one that qualifies.
     prove whole.days >= 90 and dates.past_first_year(record.issued, whole.began)
-    prove decision.was_confined_long_enough(record.issued, periods)
   }
 }
 

@@ -97,7 +97,19 @@ pub proof fn nothing_bridges_past(
   }
 }
 
-pub proof fn period_has_all_days(periods: [Period], period: Period, from: Int, until: Int) {
+pub proof fn includes_all_its_days(periods: [Period], whole: Confinement, period: Period) {
+  require is_counted(periods, whole), periods.has(period), includes(whole, period)
+
+  claim whole.days >= epoch_day(period.discharged) - epoch_day(period.admitted)
+
+  admitted = epoch_day(period.admitted)
+  discharged = epoch_day(period.discharged)
+  period_has_all_days(periods, period, admitted, discharged)
+  days_add_up(periods, epoch_day(whole.began), admitted, discharged)
+  days_add_up(periods, epoch_day(whole.began), discharged, epoch_day(whole.ended))
+}
+
+proof fn period_has_all_days(periods: [Period], period: Period, from: Int, until: Int) {
   require periods.has(period)
   require epoch_day(period.admitted) <= from <= until <= epoch_day(period.discharged)
 
