@@ -34,13 +34,19 @@ pub fn Finding.qualifies(self) -> Bool {
 pub Finding is Shown {
   fn text(self) -> Text {
     match self {
-      :confinement_qualifies(began, ninetieth_day, days) => "The confinement from {began} reached {required_days} days on {ninetieth_day}, and has {days} in all."
+      :confinement_qualifies(began, ninetieth_day, days) => {
+        reached = "reached {required_days} days on {ninetieth_day}"
+        "The confinement from {began} {reached}, and has {days} in all."
+      }
       :confinement_too_early(began) =>
         "The confinement from {began} began before the first contract year was over."
       :confinement_too_short(began, days) =>
         "The confinement from {began} has {days} of the {required_days} days needed."
       :admission_in_future(admitted) => "Stays from {admitted} on are still in the future."
-      :illness_qualifies(diagnosed, months) => "The illness diagnosed on {diagnosed} has a life expectancy of {months.with_noun("month", "months")}."
+      :illness_qualifies(diagnosed, months) => {
+        expectancy = months.with_noun("month", "months")
+        "The illness diagnosed on {diagnosed} has a life expectancy of {expectancy}."
+      }
       :diagnosis_too_early(diagnosed) =>
         "The diagnosis on {diagnosed} came before the first contract year was over."
       :life_expectancy_too_long(months) =>
