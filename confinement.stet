@@ -53,6 +53,7 @@ pub fn confinements(periods: [Period]) -> List<Confinement> {
     }
   }
 
+  // No period is left, so the last confinement is complete too.
   prove ends_on(periods, current.ended)
   finished.push(current)
   finished

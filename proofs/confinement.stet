@@ -54,6 +54,8 @@ proof fn counting_is_right(periods: [Period], current: Confinement, next: Period
   until = epoch_day(next.discharged)
   if from <= until {
     prove days_in_facility(periods, ended, from) == 0
+
+    // The gap adds nothing, and the rest of the period adds all of its days.
     days_add_up(periods, began, from, until)
     period_has_all_days(periods, next, from, until)
     if current.days < 90 <= current.days + until - from {
@@ -92,6 +94,7 @@ pub proof fn nothing_bridges_past(
         nothing_bridges_past(periods, found, earlier, until)
       }
 
+      // If `earlier` is inside the confinement, `last` came within six months of its end.
       within_is_monotonic(earlier.discharged, last.admitted, found.ended, last.admitted)
     }
   }
@@ -105,6 +108,8 @@ pub proof fn includes_all_its_days(periods: [Period], whole: Confinement, period
   admitted = epoch_day(period.admitted)
   discharged = epoch_day(period.discharged)
   period_has_all_days(periods, period, admitted, discharged)
+
+  // The days before the period and after it can only add to the count.
   days_add_up(periods, epoch_day(whole.began), admitted, discharged)
   days_add_up(periods, epoch_day(whole.began), discharged, epoch_day(whole.ended))
 }
