@@ -93,10 +93,16 @@ pub proof fn a_long_stay_is_never_denied(record: Record, as_of: Date, long: Stay
       and found.first_where(each => includes(each, period)) is some(whole) {
     // The confinement that holds the long stay is the one that qualifies.
     confinement.includes_all_its_days(periods, whole, period)
-    prove any stay in record.stays { stay.admitted == whole.began }
+    begins_with_a_stay(record, as_of, whole.began)
     dates.first_year_lasts_a_year(record.issued, whole.began)
     prove whole.days >= 90 and dates.past_first_year(record.issued, whole.began)
   }
+}
+
+proof fn begins_with_a_stay(record: Record, as_of: Date, began: Date) {
+  require confinement.begins_on(record.periods(as_of), began)
+
+  claim any stay in record.stays { stay.admitted == began }
 }
 
 // The whole decision, with its findings, depends only on which stays a record lists. Their order
