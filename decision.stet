@@ -28,6 +28,8 @@ pub type Finding =
   | diagnosis_in_future(diagnosed: Date)
 
 pub fn Finding.qualifies(self) -> Bool {
+  claim result == is_a_ground(self)
+
   self is :confinement_qualifies(_, _, _) | :illness_qualifies(_, _)
 }
 
@@ -74,7 +76,7 @@ pub fn decide(record: Record, as_of: Date) -> Decision {
 
   claim result.is_waived
     == (was_confined_long_enough(record.issued, periods) or is_terminally_ill(record, as_of))
-  claim result.is_waived == result.findings.any(finding => finding.qualifies())
+  claim result.is_waived == result.findings.any(finding => is_a_ground(finding))
   claim every finding in result.findings { is_true_of(finding, record, periods, as_of) }
 
   found = confinements(record.periods(as_of))
@@ -139,7 +141,16 @@ pub spec fn is_terminally_ill(record: Record, as_of: Date) -> Bool {
     and epoch_day(certification.diagnosed) <= epoch_day(as_of)
 }
 
-// What each finding tells its reader.
+pub spec fn is_a_ground(finding: Finding) -> Bool {
+  match finding {
+    :confinement_qualifies(_, _, _) | :illness_qualifies(_, _) => true
+    :confinement_too_early(_) | :confinement_too_short(_, _) | :admission_in_future(_) => false
+    :diagnosis_too_early(_) | :life_expectancy_too_long(_) | :diagnosis_in_future(_) => false
+  }
+}
+
+// What each finding tells its reader. A shortfall of days or a long life expectancy is only given
+// as the reason where it's the only one, since it tells an examiner that waiting could help.
 pub spec fn is_true_of(finding: Finding, record: Record, periods: [Period], as_of: Date) -> Bool {
   match finding {
     :confinement_qualifies(began, ninetieth_day, days) => past_first_year(record.issued, began)
@@ -148,19 +159,32 @@ pub spec fn is_true_of(finding: Finding, record: Record, periods: [Period], as_o
       and is_ninetieth_day(periods, began, ninetieth_day)
     :confinement_too_early(began) =>
       begins_on(periods, began) and not past_first_year(record.issued, began)
-    :confinement_too_short(began, days) => days < 90 and lasted(periods, began, days)
-    :admission_in_future(admitted) =>
-      epoch_day(admitted) > epoch_day(as_of) and record.stays.any(stay => stay.admitted == admitted)
+    :confinement_too_short(began, days) =>
+      past_first_year(record.issued, began) and days < 90 and lasted(periods, began, days)
+    :admission_in_future(admitted) => is_next_admission(record, as_of, admitted)
     :illness_qualifies(diagnosed, months) => is_terminally_ill(record, as_of)
       and record.certification?.diagnosed == diagnosed
       and record.certification?.life_expectancy_months == months
-    :diagnosis_too_early(diagnosed) =>
-      record.certification?.diagnosed == diagnosed and not past_first_year(record.issued, diagnosed)
-    :life_expectancy_too_long(months) =>
-      record.certification?.life_expectancy_months == months and months > 12
+    :diagnosis_too_early(diagnosed) => record.certification?.diagnosed == diagnosed
+      and epoch_day(diagnosed) <= epoch_day(as_of)
+      and not past_first_year(record.issued, diagnosed)
+    :life_expectancy_too_long(months) => record.certification is some(certification)
+      and epoch_day(certification.diagnosed) <= epoch_day(as_of)
+      and past_first_year(record.issued, certification.diagnosed)
+      and certification.life_expectancy_months == months
+      and months > 12
     :diagnosis_in_future(diagnosed) =>
       record.certification?.diagnosed == diagnosed and epoch_day(diagnosed) > epoch_day(as_of)
   }
+}
+
+// This is the earliest admission that's still in the future.
+pub spec fn is_next_admission(record: Record, as_of: Date, admitted: Date) -> Bool {
+  epoch_day(admitted) > epoch_day(as_of)
+    and record.stays.any(stay => stay.admitted == admitted)
+    and every stay in record.stays {
+      not (epoch_day(as_of) < epoch_day(stay.admitted) < epoch_day(admitted))
+    }
 }
 
 // A confinement began on this date, and had this many days in all.

@@ -66,6 +66,22 @@ test "a terminal illness needs twelve months or less, and a diagnosis after the 
     == denied([:diagnosis_too_early(date("2021-06-14"))])
 }
 
+test "the first year is the reason, even if the days or the life expectancy fall short too" {
+  expect decided(["2021-06-14 2021-06-20"], certified("2021-06-14", 13)) == denied([
+    :confinement_too_early(date("2021-06-14")),
+    :diagnosis_too_early(date("2021-06-14")),
+  ])
+}
+
+test "a diagnosis in the future isn't judged yet, even in the first year" {
+  record = Record {
+    issued: date("2020-06-15"),
+    certification: certified("2020-08-01", each(6, 13)),
+  }
+
+  expect decide(record, date("2020-07-31")) == denied([:diagnosis_in_future(date("2020-08-01"))])
+}
+
 test "either ground is enough, whatever is wrong with the other" {
   expect decided(["2021-01-01 2022-01-01"], certified("2021-07-01", 6)).is_waived
   expect decided(["2022-01-01 2023-01-01"], certified("2021-01-01", 24)).is_waived

@@ -3,7 +3,7 @@
 import time { Date, epoch_day }
 import ./confinement { confinements, days_in_facility, includes, is_in_facility }
 import ./dates
-import ./decision { decide }
+import ./decision { Finding, decide }
 import ./record { Record, Stay, is_elapsed_part }
 
 // The harms that must never happen, in plain days and in terms of the record as it was written.
@@ -69,6 +69,26 @@ pub proof fn no_waiver_from_the_first_year(record: Record, as_of: Date) {
 
   prove every stay in record.stays { not dates.past_first_year(record.issued, stay.admitted) } by {
     dates.first_year_lasts_a_year(record.issued, stay.admitted)
+  }
+
+  if record.certification is some(certification) {
+    dates.first_year_lasts_a_year(record.issued, certification.diagnosed)
+  }
+}
+
+// An examiner is never told that more days would help a confinement from the contract's first 365
+// days, or that a shorter life expectancy would help a diagnosis from them.
+pub proof fn no_false_hope_for_the_first_year(record: Record, as_of: Date, finding: Finding) {
+  require decide(record, as_of).findings.has(finding)
+
+  claim if finding is :confinement_too_short(began, _) { days_after_issue(record, began) >= 365 }
+  claim if finding is :life_expectancy_too_long(_) {
+    record.certification is some(certification)
+      and days_after_issue(record, certification.diagnosed) >= 365
+  }
+
+  if finding is :confinement_too_short(began, _) {
+    dates.first_year_lasts_a_year(record.issued, began)
   }
 
   if record.certification is some(certification) {
