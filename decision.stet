@@ -79,6 +79,24 @@ pub fn decide(record: Record, as_of: Date) -> Decision {
   claim result.is_waived == result.findings.any(finding => is_a_ground(finding))
   claim every finding in result.findings { is_true_of(finding, record, periods, as_of) }
 
+  // Nothing goes without a finding.
+  claim every period in periods {
+    if not is_bridged(periods, period.admitted) {
+      any finding in result.findings { subject_of(finding) == :confinement(period.admitted) }
+    }
+  }
+
+  claim if any stay in record.stays { epoch_day(stay.admitted) > epoch_day(as_of) } {
+    any finding in result.findings { subject_of(finding) == :future_stays }
+  }
+
+  claim if record.certification is not none {
+    any finding in result.findings { subject_of(finding) == :certification }
+  }
+
+  // They come in order, and so nothing has two.
+  claim is_in_order(result.findings)
+
   found = confinements(record.periods(as_of))
   var findings = found.map(each => judge_confinement(record.issued, each))
   proof qualifying_is_found(record.issued, periods, found)
@@ -89,6 +107,7 @@ pub fn decide(record: Record, as_of: Date) -> Decision {
   }
 
   prove every finding in findings { is_true_of(finding, record, periods, as_of) }
+  proof each_confinement_is_reported(periods, found, findings)
 
   if record.next_admission(as_of) is some(admitted) {
     findings.push(:admission_in_future(admitted))
@@ -146,6 +165,37 @@ pub spec fn is_a_ground(finding: Finding) -> Bool {
     :confinement_qualifies(_, _, _) | :illness_qualifies(_, _) => true
     :confinement_too_early(_) | :confinement_too_short(_, _) | :admission_in_future(_) => false
     :diagnosis_too_early(_) | :life_expectancy_too_long(_) | :diagnosis_in_future(_) => false
+  }
+}
+
+// What a finding is about. A confinement is known by the day that it began.
+pub spec type Subject = confinement(Date) | future_stays | certification
+
+pub spec fn subject_of(finding: Finding) -> Subject {
+  match finding {
+    :confinement_qualifies(began, _, _) => :confinement(began)
+    :confinement_too_early(began) => :confinement(began)
+    :confinement_too_short(began, _) => :confinement(began)
+    :admission_in_future(_) => :future_stays
+    :illness_qualifies(_, _) | :diagnosis_too_early(_) => :certification
+    :life_expectancy_too_long(_) | :diagnosis_in_future(_) => :certification
+  }
+}
+
+// No subject comes before itself.
+pub spec fn comes_before(a: Subject, b: Subject) -> Bool {
+  match a {
+    :confinement(began) => b is not :confinement(other) or epoch_day(began) < epoch_day(other)
+    :future_stays => b is :certification
+    :certification => false
+  }
+}
+
+pub spec fn is_in_order(findings: [Finding]) -> Bool {
+  every j in 0..findings.size {
+    every i in 0..j {
+      comes_before(subject_of(findings[i]), subject_of(findings[j]))
+    }
   }
 }
 

@@ -96,6 +96,12 @@ pub proof fn no_false_hope_for_the_first_year(record: Record, as_of: Date, findi
   }
 }
 
+// Nobody who lists a stay or a certification is turned away without a reason.
+pub proof fn no_decision_without_a_reason(record: Record, as_of: Date) {
+  claim decide(record, as_of).findings.is_empty()
+    == (record.stays.is_empty() and record.certification is none)
+}
+
 // An owner who was first admitted after the first year, and has had a stay of 90 days, is never
 // denied, whatever else the record lists.
 pub proof fn a_long_stay_is_never_denied(record: Record, as_of: Date, long: Stay) {

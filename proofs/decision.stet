@@ -1,4 +1,4 @@
-// Why looking at whole confinements finds every qualifying run of days.
+// Why looking at whole confinements finds every qualifying run of days, and leaves none unreported.
 
 part of decision
 
@@ -43,4 +43,55 @@ proof fn confinement_finding_is_true(
   require is_confinement(periods, found)
 
   claim is_true_of(judge_confinement(record.issued, found), record, periods, as_of)
+}
+
+proof fn each_confinement_is_reported(
+  periods: [Period],
+  found: [Confinement],
+  findings: [Finding],
+) {
+  require every each in found { is_confinement(periods, each) }
+  require every period in periods {
+    any each in found { includes(each, period) }
+  }
+
+  require every i in 1..found.size { epoch_day(found[i - 1].ended) < epoch_day(found[i].began) }
+  require findings.size == found.size
+  require every i in 0..found.size { subject_of(findings[i]) == :confinement(found[i].began) }
+
+  claim every period in periods {
+    if not is_bridged(periods, period.admitted) {
+      any finding in findings { subject_of(finding) == :confinement(period.admitted) }
+    }
+  }
+
+  claim is_in_order(findings)
+
+  prove every period in periods {
+    if not is_bridged(periods, period.admitted) {
+      any finding in findings { subject_of(finding) == :confinement(period.admitted) }
+    }
+  } by {
+    if found.find_where(each => includes(each, period)) is some(at) {
+      time.epoch_day_round_trip(found[at].began)
+      time.epoch_day_round_trip(period.admitted)
+      prove subject_of(findings[at]) == :confinement(period.admitted)
+    }
+  }
+
+  prove every j in 0..found.size {
+    every i in 0..j { epoch_day(found[i].began) < epoch_day(found[j].began) }
+  } by {
+    earlier_ones_begin_earlier(found, i, j)
+  }
+}
+
+proof fn earlier_ones_begin_earlier(found: [Confinement], i: Int, j: Int) {
+  require every k in 1..found.size { epoch_day(found[k - 1].ended) < epoch_day(found[k].began) }
+  require 0 <= i < j < found.size
+  decreases j
+
+  claim epoch_day(found[i].began) < epoch_day(found[j].began)
+
+  if i < j - 1 { earlier_ones_begin_earlier(found, i, j - 1) }
 }
