@@ -58,6 +58,16 @@ proof fn facility_days_are_recorded(record: Record, as_of: Date, from: Int) {
   }
 }
 
+// A missing discharge never makes a gap count. Each day that's counted before some admission lies
+// between an admission and a discharge that are both on record.
+pub proof fn a_gap_never_counts(record: Record, as_of: Date, later: Stay, day: Int) {
+  require record.stays.has(later), day < epoch_day(later.admitted)
+
+  claim if is_in_facility(record.periods(as_of), day) {
+    any stay in record.stays { stay.discharged is not none and covers(stay, day) }
+  }
+}
+
 // Nobody is waived if all that they claim for began within 365 days of the contract's issue.
 pub proof fn no_waiver_from_the_first_year(record: Record, as_of: Date) {
   require every stay in record.stays { days_after_issue(record, stay.admitted) < 365 }

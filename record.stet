@@ -25,6 +25,8 @@ pub fn parse(contents: [u8]) -> Record fails json.Error { json.decode_strict<Rec
 // Whether a stay is still open although another has begun since. Its discharge was probably never
 // entered, and counting it would count the gap between the two.
 fn lacks_a_discharge(stays: [Stay]) -> Bool {
+  claim result == has_a_stay_left_open(stays)
+
   open =
     stays.filter(stay => stay.discharged is none).min_by(stay => stay.admitted) else return false
 
@@ -75,4 +77,31 @@ fn Stay.period(self, as_of: Date) -> Period? {
 pub spec fn is_elapsed_part(period: Period, stay: Stay, as_of: Date) -> Bool {
   period.admitted == stay.admitted
     and epoch_day(period.discharged) == min(epoch_day(stay.discharged else as_of), epoch_day(as_of))
+}
+
+// Some stay has no discharge, although another was admitted later, or was admitted on the same day
+// and discharged on a later one.
+pub spec fn has_a_stay_left_open(stays: [Stay]) -> Bool {
+  any open in stays {
+    open.discharged is none and any other in stays {
+      epoch_day(other.admitted) > epoch_day(open.admitted)
+        or other.admitted == open.admitted
+          and other.discharged is some(discharged)
+          and epoch_day(discharged) > epoch_day(open.admitted)
+    }
+  }
+}
+
+// No record has such a stay, however it was made.
+pub proof fn no_stay_is_left_open(record: Record) { claim not has_a_stay_left_open(record.stays) }
+
+// And nothing else about its stays keeps a record from being made.
+pub proof fn other_stays_are_accepted(
+  issued: Date,
+  stays: List<Stay>,
+  certification: Certification?,
+) {
+  require not has_a_stay_left_open(stays)
+
+  claim Record { issued, stays, certification }.stays == stays
 }
