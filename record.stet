@@ -20,7 +20,14 @@ pub data Record { issued: Date, stays: List<Stay> = [], certification: Certifica
 pub Record is Json
 
 // An unknown field is refused, since a misspelled "discharged" would leave the owner confined.
-pub fn parse(contents: [u8]) -> Record fails json.Error { json.decode_strict<Record>(contents) }
+pub fn parse(contents: [u8]) -> Record fails json.Error {
+  claim if succeeds { is_written_as(result, contents) }
+  claim every record: Record {
+    if is_written_as(record, contents) { succeeds and result == record }
+  }
+
+  json.decode_strict<Record>(contents)
+}
 
 // Whether a stay is still open although another has begun since. Its discharge was probably never
 // entered, and counting it would count the gap between the two.
@@ -71,6 +78,12 @@ fn Stay.period(self, as_of: Date) -> Period? {
   if @admitted.is_after(as_of) { return none }
   discharged = if @discharged is some(date) and date.is_before(as_of) { date } else { as_of }
   Period { admitted: @admitted, discharged }
+}
+
+// The contents are JSON for this record, however it's spaced or ordered, and have no other field.
+pub spec fn is_written_as(record: Record, contents: [u8]) -> Bool {
+  text = json.unmarked(contents)
+  is_utf8(text) and json.means_strictly(text, record)
 }
 
 // The period is the stay, cut off at `as_of` if it hadn't ended by then.

@@ -13,9 +13,10 @@ must only panic explicitly
 import grants
 import io
 import json
+import system
 import time { Date }
 import ./decision
-import ./record
+import ./record { is_written_as }
 
 pub type Record = record.Record
 pub type Stay = record.Stay
@@ -48,11 +49,13 @@ pub fn decide_folder(folder: grants.Readable, as_of: Date) -> List<Entry> fails 
   }
 
   claim if succeeds {
-    every entry in result {
-      any decide_file(_, file, date) returned outcome {
-        file == entry.file and date == as_of and identical(outcome, entry.outcome)
-      }
-    }
+    every entry in result { is_outcome_of_reading(entry.file, entry.outcome, as_of) }
+  }
+
+  // No file can fail the call, whatever is wrong with it.
+  claim if fails {
+    grants.Readable.list_names failed _
+      or grants.Readable.read failed io.Error { reason: :canceled, .. }
   }
 
   files = folder.list_names(".").filter(name => not name.starts_with("."))
@@ -65,11 +68,9 @@ pub fn decide_folder(folder: grants.Readable, as_of: Date) -> List<Entry> fails 
 }
 
 fn decide_file(folder: grants.Readable, file: Str, as_of: Date) -> Outcome fails io.Error {
-  // A decision comes from that one file's contents and the date, and from nothing read before.
-  claim if succeeds and result is :decided(made) {
-    any grants.Readable.read(_, name, _) returned contents {
-      name == file and made == decision.decide(record.parse(contents), as_of)
-    }
+  claim if succeeds { is_outcome_of_reading(file, result, as_of) }
+  claim if fails {
+    grants.Readable.read failed io.Error { reason: :canceled, .. }
   }
 
   contents = folder.read(file) catch e {
@@ -90,6 +91,24 @@ Entry is Shown {
       :decided(made) => "{name}: {made}"
       :unreadable(error) => "{name}: Not decided. The file can't be read: {error}"
       :invalid(error) => "{name}: Not decided. The record isn't valid: {error}"
+    }
+  }
+}
+
+// The rule for one file, for claims. Its outcome comes from reading that file and from the date,
+// and from nothing that was read before.
+spec fn is_outcome_of_reading(file: Str, outcome: Outcome, as_of: Date) -> Bool {
+  match outcome {
+    :decided(made) => any grants.Readable.read(_, name, _) returned contents {
+      name == file and any written: Record {
+        is_written_as(written, contents) and made == decision.decide(written, as_of)
+      }
+    }
+    :invalid(_) => any grants.Readable.read(_, name, _) returned contents {
+      name == file and every written: Record { not is_written_as(written, contents) }
+    }
+    :unreadable(_) => any grants.Readable.read(_, name, limit) failed error {
+      name == file and limit == system.no_limit and error.reason is not :canceled
     }
   }
 }
