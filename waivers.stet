@@ -43,9 +43,17 @@ pub fn decide(claim_record: Record, as_of: Date) -> Decision {
 pub fn decide_folder(folder: grants.Readable, as_of: Date) -> List<Entry> fails io.Error
     uses files.read {
   claim if succeeds {
-    any grants.Readable.list_names(_, _) returned names {
-      result.map(entry => entry.file) == names.filter(name => not name.starts_with("."))
+    any grants.Readable.list_names(_, listed) returned names {
+      listed == "."
+        and is_permutation(
+          result.map(entry => entry.file),
+          names.filter(name => not name.starts_with(".")),
+        )
     }
+  }
+
+  claim if succeeds {
+    every i in 1..result.size { result[i - 1].file <= result[i].file }
   }
 
   claim if succeeds {
@@ -58,7 +66,8 @@ pub fn decide_folder(folder: grants.Readable, as_of: Date) -> List<Entry> fails 
       or grants.Readable.read failed io.Error { reason: :canceled, .. }
   }
 
-  files = folder.list_names(".").filter(name => not name.starts_with("."))
+  // `list_names` makes no claim about its order, so the names are sorted here.
+  files = folder.list_names(".").filter(name => not name.starts_with(".")).sorted()
   var register = List<Entry>()
   for file in files {
     register.push(Entry { file, outcome: decide_file(folder, file, as_of) })

@@ -32,6 +32,11 @@ test "each file is decided by itself, in whatever order they were written" {
   expect register() == ["a.json: {waived}", "b.json: {denied}", "c.json: {denied}"]
 }
 
+test "names are in order of their bytes" {
+  for file in ["é", "b", "a.json", "a", "Z", "9", "10"] { put(file, long_stay) }
+  expect register() == ["10", "9", "Z", "a", "a.json", "b", "é"].map(file => "{file}: {waived}")
+}
+
 test "whatever can't be decided is reported, and the rest are still decided" {
   put("a.json", `{"issued":"2020-02-30"}`)
   put("b.json", long_stay)
