@@ -61,11 +61,13 @@ pub Finding is Shown {
 // The verdict, and then the findings that it rests on.
 pub Decision is Shown {
   fn text(self) -> Text {
-    if @findings.is_empty() {
-      return "Denied. The record has no stay and no certification."
-    }
+    claim result.starts_with(if @is_waived { "Waived." } else { "Denied." })
 
     verdict = if @is_waived { "Waived" } else { "Denied" }
+    if @findings.is_empty() {
+      return "{verdict}. The record has no stay and no certification."
+    }
+
     reasons = @findings.filter(finding => finding.qualifies() == @is_waived)
     "{verdict}. {reasons.map(finding => finding.text()).join(" ")}"
   }

@@ -94,6 +94,10 @@ test "a waiver is worded with its grounds and their dates" {
       + " The illness diagnosed on 2024-02-01 has a life expectancy of 1 month."
 }
 
+test "a decision that a caller built is worded by its verdict, even with no findings" {
+  expect "{waived([])}" == "Waived. The record has no stay and no certification."
+}
+
 test "a denial is worded with every reason for it" {
   stays = ["2021-01-01 2021-02-01", "2024-01-01 2024-02-01", "2027-01-01"]
   expect "{decided(stays, certified("2024-02-01", 18))}"

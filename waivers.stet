@@ -94,8 +94,9 @@ fn decide_file(folder: grants.Readable, file: Str, as_of: Date) -> Outcome fails
 
 Entry is Shown {
   fn text(self) -> Text {
-    // A line break in a name could otherwise pass for another claim's line.
-    name = if @file.chars.any(c => c.is_unsafe_to_print()) { json.quote(@file) } else { @file }
+    claim result.starts_with(printed_name(@file) + ": " + verdict_of(@outcome))
+
+    name = printed_name(@file)
     match @outcome {
       :decided(made) => "{name}: {made}"
       :unreadable(error) => "{name}: Not decided. The file can't be read: {error}"
@@ -104,8 +105,21 @@ Entry is Shown {
   }
 }
 
-// The rule for one file, for claims. Its outcome comes from reading that file and from the date,
-// and from nothing that was read before.
+// A line break in a name could otherwise pass for another claim's line.
+fn printed_name(file: Str) -> Text {
+  if file.chars.any(c => c.is_unsafe_to_print()) { json.quote(file) } else { file }
+}
+
+// The rules, for claims.
+
+spec fn verdict_of(outcome: Outcome) -> [u8] {
+  match outcome {
+    :decided(made) => if made.is_waived { "Waived." } else { "Denied." }
+    :unreadable(_) | :invalid(_) => "Not decided."
+  }
+}
+
+// A file's outcome comes from reading that file and from the date, and from nothing read before.
 spec fn is_outcome_of_reading(file: Str, outcome: Outcome, as_of: Date) -> Bool {
   match outcome {
     :decided(made) => any grants.Readable.read(_, name, _) returned contents {
