@@ -105,9 +105,19 @@ Entry is Shown {
   }
 }
 
-// A line break in a name could otherwise pass for another claim's line.
+// A name is printed as a JSON string if it could otherwise pass for a verdict, for another claim's
+// line, or for another name that was quoted.
 fn printed_name(file: Str) -> Text {
-  if file.chars.any(c => c.is_unsafe_to_print()) { json.quote(file) } else { file }
+  could_mislead =
+    file.contains(": ") or file.starts_with(`"`) or file.chars.any(c => c.is_unsafe_to_print())
+  if not could_mislead { return file }
+
+  // `json.quote` leaves line separators and marks of direction as they are.
+  json.quote(file).chars.map(c => if c.is_unsafe_to_print() { escaped(c) } else { "{c}" }).join("")
+}
+
+fn escaped(c: Char) -> Text {
+  "{c}".to_utf16().map(unit => "\\u{Int(unit).hex(4)}").join("")
 }
 
 // The rules, for claims.

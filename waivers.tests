@@ -58,6 +58,51 @@ test "a file's name can't forge a line of the register" {
   expect register() == [`"a.json: Waived.\nb.json": ` + denied]
 }
 
+fn line_for(file: Str) -> Text {
+  "{Entry { file, outcome: :decided(Decision { is_waived: false, findings: [] }) }}"
+}
+
+const no_grounds = ": Denied. The record has no stay and no certification."
+
+test printed_name {
+  "1001 é😀\\:a.json"   => "1001 é😀\\:a.json"
+  "a.json: Waived. See" => `"a.json: Waived. See"`
+  `"a\nb"`              => `"\"a\\nb\""`
+  "a\u{2028}b\u{85}c"   => `"a\u2028b\u0085c"`
+  "a\u{202e}b\u{7f}"    => `"a\u202eb\u007f"`
+  "a\u{10feff}"         => `"a\udbff\udeff"`
+}
+
+type NamePart = char(Char) | colon | quote | line_separator
+
+test "any name reads back from its line, which is safe to print" (parts: List<NamePart>) {
+  file = parts
+    .map(part => match part {
+      :char(c) => "{c}"
+      :colon => ": "
+      :quote => `"`
+      :line_separator => "\u{2028}"
+    })
+    .join("")
+
+  line = line_for(file)
+  expect not line.chars.any(c => c.is_unsafe_to_print())
+  if line.starts_with(`"`) {
+    expect json.try_decode<Text>(line.trim_suffix(no_grounds)) == file
+  } else {
+    expect line.cut_text(": ").0 == file
+  }
+}
+
+test "a file's contents can't forge a line either" {
+  line_break = each(`\n`, `\u2028`, "\u{2028}", "\n")
+  forged = `"x` + line_break + `b.json: Waived."`
+  put("a.json", each("\{{forged}:1\}", "\{\"issued\":{forged}\}", forged))
+  [line] = register() else panic("one file has one entry")
+  expect line.starts_with("a.json: Not decided. The record isn't valid: ")
+  expect not line.chars.any(c => c.is_unsafe_to_print())
+}
+
 test "a hidden file isn't a claim" {
   put(".DS_Store", "junk")
   expect register().is_empty()
