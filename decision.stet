@@ -99,6 +99,10 @@ pub fn decide(record: Record, as_of: Date) -> Decision {
   // They come in order, and so nothing has two.
   claim is_in_order(result.findings)
 
+  // No record can keep the claims after it from being decided.
+  claim never panics
+  claim terminates
+
   found = confinements(record.periods(as_of))
   var findings = found.map(each => judge_confinement(record.issued, each))
   proof qualifying_is_found(record.issued, periods, found)

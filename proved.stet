@@ -1,5 +1,7 @@
 // Laws about whole decisions. This file is only here for its proofs.
 
+must be proved
+
 import time { Date, epoch_day }
 import ./confinement { confinements, days_in_facility, includes, is_in_facility }
 import ./dates

@@ -8,7 +8,7 @@
 pub module
 
 must be proved
-must only panic explicitly
+must not panic
 
 import grants
 import io
