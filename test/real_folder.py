@@ -1,0 +1,75 @@
+#!/usr/bin/env python3
+# Runs the demo on real folders, for what the fake disk can't show: pipes, links, and real sizes.
+import datetime
+import json
+import os
+import pathlib
+import subprocess
+import tempfile
+
+LONG_STAY = '{"issued":"2020-01-15","stays":[{"admitted":"2024-01-01","discharged":"2024-04-01"}]}'
+WAIVED = "Waived. The confinement from 2024-01-01 reached 90 days on 2024-03-30, and has 91 in all."
+
+
+def register(program, folder, as_of="2026-01-01"):
+    run = subprocess.run([program, folder, "--as-of", as_of], capture_output=True, timeout=60)
+    return run.returncode, run.stdout.decode().splitlines()
+
+
+def odd_files_hold_up_no_claim(program, folder):
+    (folder.parent / "outside.json").write_text(LONG_STAY)
+    (folder / "dangling").symlink_to("nowhere")
+    (folder / "deep").write_text("[" * 1_000_000)
+    (folder / "link_in").symlink_to("z.json")
+    (folder / "link_out").symlink_to("../outside.json")
+    os.mkfifo(folder / "pipe")
+    (folder / "utf16").write_text(LONG_STAY, encoding="utf-16")
+    (folder / "z.json").write_text(LONG_STAY)
+
+    unreadable = "Not decided. The file can't be read:"
+    invalid = "Not decided. The record isn't valid:"
+    found = register(program, folder)
+    assert found == (1, [
+        f'dangling: {unreadable} "dangling": no such file or folder',
+        f"deep: {invalid} must be JSON, but ends too soon",
+        f"link_in: {WAIVED}",
+        f'link_out: {unreadable} "link_out": access is denied',
+        f"""pipe: {unreadable} "pipe": it's a pipe, a socket or a device that can't be used here""",
+        f"utf16: {invalid} must be JSON in UTF-8",
+        f"z.json: {WAIVED}",
+    ]), found
+
+
+def a_large_folder_is_decided_in_order(program, folder):
+    names = [f"{number}.json" for number in range(20_000)]
+    for name in reversed(names):
+        (folder / name).write_text(LONG_STAY)
+
+    assert register(program, folder) == (0, [f"{name}: {WAIVED}" for name in sorted(names)])
+
+
+# The owner is in on every other day, and the latest stay is listed first.
+def a_long_record_counts_no_gap(program, folder):
+    def day(number):
+        return str(datetime.date(2024, 1, 1) + datetime.timedelta(number))
+
+    stays = [{"admitted": day(2 * n), "discharged": day(2 * n + 1)} for n in range(200_000)]
+    stays.append({"admitted": day(400_000)})
+    (folder / "a.json").write_text(json.dumps({"issued": "2020-01-15", "stays": stays[::-1]}))
+
+    found = register(program, folder, as_of=day(400_005))
+    reason = f"The confinement from 2024-01-01 reached 90 days on {day(178)}, and has 200005 in all."
+    assert found == (0, [f"a.json: Waived. {reason}"]), found
+
+
+with tempfile.TemporaryDirectory() as top:
+    built = pathlib.Path(top, "register")
+    subprocess.run(["stet", "build", "demo/main.stet", "-o", built], check=True)
+    for check in [
+        odd_files_hold_up_no_claim,
+        a_large_folder_is_decided_in_order,
+        a_long_record_counts_no_gap,
+    ]:
+        claims = pathlib.Path(top, check.__name__)
+        claims.mkdir()
+        check(built, claims)
