@@ -63,14 +63,39 @@ It prints this, and exits with 1 because the last claim couldn't be decided:
     1005-typo.json: Not decided. The record isn't valid: "stays[0]": has a discharge before its admission
 
 ## What's proved
-- A claim is waived exactly when one of the two grounds holds. The dates and day counts in its findings are true of the record.
+The decision:
+- A claim is waived exactly when one of the two grounds holds.
 - A confinement's days are exactly the days in a facility, each counted once, and never a gap.
 - A readmission continues a confinement exactly when it's within six calendar months of a discharge.
 - A confinement or a diagnosis qualifies only if it began on or after the first anniversary. In plain days, a waiver for confinement takes 90 different days in a facility, all before `as_of`, and none in the contract's first 365 days.
 - A decision and its findings are the same however a record's stays are ordered or repeated.
-- Every listed file that isn't hidden gets one entry. A file's decision is worked out from its own contents and `as_of` alone, so the order of reading can't change it.
+
+Its reasons:
+- Each confinement has exactly one finding, earliest first. Then there's one for the stays after `as_of`, if there are any, and then one for the certification, if there is one. Their dates and day counts are true of the record.
+- A confinement or a diagnosis from the first year is reported as too early, and never as too short or for its life expectancy. One that's after `as_of` is reported as still in the future.
+- A printed decision begins with "Waived." if `is_waived`, and otherwise with "Denied." A printed entry has that word right after its name, or "Not decided." if it has no decision.
+
+Records and folders:
+- An open stay is refused exactly when another was admitted later, or was admitted on the same day and discharged on a later one. So a missing discharge never makes the gap before a later admission count.
+- Every listed file that isn't hidden gets one entry, in order of name.
+- A file that can be read, and is JSON for a valid record, is decided. It's `:invalid` only if it isn't such JSON, and `:unreadable` only if reading it failed.
+- A file's decision is worked out from its own contents and `as_of` alone, so the order of reading can't change it.
+- `decide_folder` fails only if the listing fails or a read is canceled. Nothing in a file can make it panic, and deciding a record always ends.
+
+## Where the proofs stop
+- They assume the claims of Stet's standard library, which says what a JSON text means and how dates are numbered.
+- They start from what the listing and the reads return, so they don't cover a file that changes meanwhile.
+- They assume that memory doesn't run out. Each file is read whole, and the package puts no limit on its size.
+- A `Decision` or an `Entry` that you build yourself is printed as it stands. Nothing checks its verdict against its findings.
+
+## What's checked at run time
+- A record's own rules, which are listed under "A claim record", are checked whenever one is read or built.
 
 ## What's only tested
-- Reading the JSON, and which records are refused.
-- That a bad file or a failing disk doesn't hold up the other claims.
-- That no finding is left out, their order, and their wording. Whole decisions are compared with a model that walks through the calendar a day at a time.
+- The JSON format's field names, which of them are optional, and the wording of a refusal.
+- The wording after the verdict, and which findings it includes.
+- How a file's name is printed, and that neither a name nor a file's contents can pass for a verdict or for another line.
+- Real folders, with pipes, links, 20,000 files, or a record of 200,000 stays.
+- The demo.
+
+As a check on the claims themselves, whole decisions are also compared with a model that walks through the calendar a day at a time.
