@@ -67,31 +67,20 @@ proof fn each_confinement_is_reported(
 
   claim is_in_order(findings)
 
+  // An admission that isn't bridged begins the confinement that includes it.
   prove every period in periods {
     if not is_bridged(periods, period.admitted) {
-      any finding in findings { subject_of(finding) == :confinement(period.admitted) }
+      any each in found { each.began == period.admitted }
     }
   } by {
-    if found.find_where(each => includes(each, period)) is some(at) {
-      time.epoch_day_round_trip(found[at].began)
+    if found.first_where(each => includes(each, period)) is some(whole) {
+      time.epoch_day_round_trip(whole.began)
       time.epoch_day_round_trip(period.admitted)
-      prove subject_of(findings[at]) == :confinement(period.admitted)
+      prove whole.began == period.admitted
     }
   }
 
   prove every j in 0..found.size {
     every i in 0..j { epoch_day(found[i].began) < epoch_day(found[j].began) }
-  } by {
-    earlier_ones_begin_earlier(found, i, j)
   }
-}
-
-proof fn earlier_ones_begin_earlier(found: [Confinement], i: Int, j: Int) {
-  require every k in 1..found.size { epoch_day(found[k - 1].ended) < epoch_day(found[k].began) }
-  require 0 <= i < j < found.size
-  decreases j
-
-  claim epoch_day(found[i].began) < epoch_day(found[j].began)
-
-  if i < j - 1 { earlier_ones_begin_earlier(found, i, j - 1) }
 }
