@@ -40,6 +40,21 @@ def odd_files_hold_up_no_claim(program, folder):
     ]), found
 
 
+# The file is sparse, so it takes no room on the disk.
+def a_file_larger_than_memory_holds_up_no_claim(program, folder):
+    (folder / "a.json").write_text(LONG_STAY)
+    with open(folder / "backup.tar", "wb") as backup:
+        backup.truncate(1 << 40)
+    (folder / "z.json").write_text(LONG_STAY)
+
+    found = register(program, folder)
+    assert found == (1, [
+        f"a.json: {WAIVED}",
+        """backup.tar: Not decided. The file can't be read: "backup.tar": it's too large""",
+        f"z.json: {WAIVED}",
+    ]), found
+
+
 def a_large_folder_is_decided_in_order(program, folder):
     names = [f"{number}.json" for number in range(20_000)]
     for name in reversed(names):
@@ -67,6 +82,7 @@ with tempfile.TemporaryDirectory() as top:
     subprocess.run(["stet", "build", "demo/main.stet", "-o", built], check=True)
     for check in [
         odd_files_hold_up_no_claim,
+        a_file_larger_than_memory_holds_up_no_claim,
         a_large_folder_is_decided_in_order,
         a_long_record_counts_no_gap,
     ]:
