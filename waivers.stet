@@ -31,6 +31,9 @@ pub data Entry { file: Text, outcome: Outcome }
 // A claim whose file is `unreadable` or `invalid` is neither waived nor denied.
 pub type Outcome = decided(Decision) | unreadable(io.Error) | invalid(json.Error)
 
+// This is 64 MiB, which holds a million stays.
+pub const default_max_file_bytes = 64 << 20
+
 // Decides one claim. Only the days before `as_of` count.
 pub fn decide(claim_record: Record, as_of: Date) -> Decision {
   claim result == decision.decide(claim_record, as_of)
@@ -40,8 +43,11 @@ pub fn decide(claim_record: Record, as_of: Date) -> Decision {
 
 // Decides every claim in the folder, and returns the entries in order of their files' names. Only
 // hidden files are passed over. It fails if the folder can't be listed or the task is canceled.
-pub fn decide_folder(folder: grants.Readable, as_of: Date) -> List<Entry> fails io.Error
-    uses files.read {
+pub fn decide_folder(
+  folder: grants.Readable,
+  as_of: Date,
+  max_file_bytes: Size = default_max_file_bytes,
+) -> List<Entry> fails io.Error uses files.read {
   claim if succeeds {
     any grants.Readable.list_names(_, listed) returned names {
       listed == "."
@@ -65,6 +71,10 @@ pub fn decide_folder(folder: grants.Readable, as_of: Date) -> List<Entry> fails 
     grants.Readable.list_names failed _
       or grants.Readable.read failed io.Error { reason: :canceled, .. }
   }
+
+  // Nor can a huge one use up the memory, since files are only ever read with the limit.
+  claim before grants.Readable.read(_, _, limit) { limit <= max_file_bytes }
+  claim never uses files except [grants.Readable.list_names, grants.Readable.read]
 
   // `list_names` makes no claim about its order, so the names are sorted here.
   files = folder.list_names(".").filter(name => not name.starts_with(".")).sorted()
