@@ -27,7 +27,7 @@ fn main() {
 
 | Name | What it is |
 |-|-|
-| `decide_folder(folder, as_of)` | Returns an `Entry` for each file, in order of name. Hidden files are passed over, and a subfolder is reported as unreadable. It fails only if the folder can't be listed or the task is canceled. |
+| `decide_folder(folder, as_of)` | Returns an `Entry` for each file, in order of name. Hidden files are passed over, and a subfolder is reported as unreadable. So is a file of more than 64 MiB, unless you pass another limit as `max_file_bytes`. It fails only if the folder can't be listed or the task is canceled. |
 | `decide(record, as_of)` | Decides a `Record` that you already have. Building one in code that breaks the rules below is a panic. |
 | `Decision` | `is_waived`, and the `findings`. It prints as a verdict with its reasons. |
 | `Finding` | Why one confinement or certification does or doesn't qualify, such as `:confinement_qualifies(began, ninetieth_day, days)`. decision.stet lists the cases. |
@@ -79,13 +79,14 @@ Records and folders:
 - An open stay is refused exactly when another was admitted later, or was admitted on the same day and discharged on a later one. So a missing discharge never makes the gap before a later admission count.
 - Every listed file that isn't hidden gets one entry, in order of name.
 - A file that can be read, and is JSON for a valid record, is decided. It's `:invalid` only if it isn't such JSON, and `:unreadable` only if reading it failed.
+- No file is read past `max_file_bytes`.
 - A file's decision is worked out from its own contents and `as_of` alone, so the order of reading can't change it.
 - `decide_folder` fails only if the listing fails or a read is canceled. Nothing in a file can make it panic, and deciding a record always ends.
 
 ## Where the proofs stop
 - They assume the claims of Stet's standard library, which says what a JSON text means and how dates are numbered.
 - They start from what the listing and the reads return, so they don't cover a file that changes meanwhile.
-- They assume that memory doesn't run out. Each file is read whole, and the package puts no limit on its size.
+- They assume that memory doesn't run out. A file within the limit is read whole, and deciding it can take about six times its size.
 - A `Decision` or an `Entry` that you build yourself is printed as it stands. Nothing checks its verdict against its findings.
 
 ## What's checked at run time
@@ -95,7 +96,7 @@ Records and folders:
 - The JSON format's field names, which of them are optional, and the wording of a refusal.
 - The wording after the verdict, and which findings it includes.
 - How a file's name is printed, and that neither a name nor a file's contents can pass for a verdict or for another line.
-- Real folders, with pipes, links, 20,000 files, or a record of 200,000 stays.
+- Real folders, with pipes, links, 20,000 files, a file larger than memory, or a record of 200,000 stays.
 - The demo.
 
 As a check on the claims themselves, whole decisions are also compared with a model that walks through the calendar a day at a time.

@@ -13,7 +13,6 @@ must not panic
 import grants
 import io
 import json
-import system
 import time { Date }
 import ./decision
 import ./record { is_written_as }
@@ -42,7 +41,8 @@ pub fn decide(claim_record: Record, as_of: Date) -> Decision {
 }
 
 // Decides every claim in the folder, and returns the entries in order of their files' names. Only
-// hidden files are passed over. It fails if the folder can't be listed or the task is canceled.
+// hidden files are passed over, and one of more than `max_file_bytes` is unreadable. It fails if
+// the folder can't be listed or the task is canceled.
 pub fn decide_folder(
   folder: grants.Readable,
   as_of: Date,
@@ -63,7 +63,9 @@ pub fn decide_folder(
   }
 
   claim if succeeds {
-    every entry in result { is_outcome_of_reading(entry.file, entry.outcome, as_of) }
+    every entry in result {
+      is_outcome_of_reading(entry.file, entry.outcome, as_of, max_file_bytes)
+    }
   }
 
   // No file can fail the call, whatever is wrong with it.
@@ -80,19 +82,20 @@ pub fn decide_folder(
   files = folder.list_names(".").filter(name => not name.starts_with(".")).sorted()
   var register = List<Entry>()
   for file in files {
-    register.push(Entry { file, outcome: decide_file(folder, file, as_of) })
+    register.push(Entry { file, outcome: decide_file(folder, file, as_of, max_file_bytes) })
   }
 
   register
 }
 
-fn decide_file(folder: grants.Readable, file: Str, as_of: Date) -> Outcome fails io.Error {
-  claim if succeeds { is_outcome_of_reading(file, result, as_of) }
+fn decide_file(folder: grants.Readable, file: Str, as_of: Date, max_bytes: Size) -> Outcome
+    fails io.Error {
+  claim if succeeds { is_outcome_of_reading(file, result, as_of, max_bytes) }
   claim if fails {
     grants.Readable.read failed io.Error { reason: :canceled, .. }
   }
 
-  contents = folder.read(file) catch e {
+  contents = folder.read(file, max_bytes) catch e {
     // A cancel isn't this file's fault, and would fail every later read too.
     if e.reason is :canceled { fail e }
     return :unreadable(e)
@@ -140,7 +143,7 @@ spec fn verdict_of(outcome: Outcome) -> [u8] {
 }
 
 // A file's outcome comes from reading that file and from the date, and from nothing read before.
-spec fn is_outcome_of_reading(file: Str, outcome: Outcome, as_of: Date) -> Bool {
+spec fn is_outcome_of_reading(file: Str, outcome: Outcome, as_of: Date, max_bytes: Size) -> Bool {
   match outcome {
     :decided(made) => any grants.Readable.read(_, name, _) returned contents {
       name == file and any written: Record {
@@ -151,7 +154,7 @@ spec fn is_outcome_of_reading(file: Str, outcome: Outcome, as_of: Date) -> Bool 
       name == file and every written: Record { not is_written_as(written, contents) }
     }
     :unreadable(_) => any grants.Readable.read(_, name, limit) failed error {
-      name == file and limit == system.no_limit and error.reason is not :canceled
+      name == file and limit == max_bytes and error.reason is not :canceled
     }
   }
 }

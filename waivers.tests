@@ -53,6 +53,14 @@ test "whatever can't be decided is reported, and the rest are still decided" {
   ]
 }
 
+test "a file over the limit is reported, and one at the limit is decided" {
+  put("a.json", long_stay + " ")
+  put("b.json", long_stay)
+  entries = decide_folder(grants.fake_folder().readable, date("2026-01-01"), long_stay.size)
+  expect entries.map(entry => "{entry}")
+    == [`a.json: Not decided. The file can't be read: "a.json": it's too large`, "b.json: {waived}"]
+}
+
 test "a file's name can't forge a line of the register" {
   put("a.json: Waived.\nb.json", short_stay)
   expect register() == [`"a.json: Waived.\nb.json": ` + denied]
