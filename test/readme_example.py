@@ -1,0 +1,36 @@
+#!/usr/bin/env python3
+# Callers copy README.md's example, so this runs it in a new project, set up as README.md says.
+import pathlib
+import subprocess
+import tempfile
+
+DENIED = "Denied. The record has no stay and no certification."
+
+package = pathlib.Path.cwd()
+example = (package / "README.md").read_text().split("```stet\n")[1].split("```")[0]
+
+with tempfile.TemporaryDirectory() as top:
+    project = pathlib.Path(top, "caller")
+    subprocess.run(["stet", "new", project, "tool", "empty"], check=True)
+    subprocess.run(["stet", "add", package, "acme/waivers"], cwd=project, check=True)
+    settings = project / "package.stet"
+    limits = "limits src/main.stet\n"
+    settings.write_text(
+        settings.read_text().replace(limits, limits + "  may read claims\n")
+        + "  may use files.read\n"
+    )
+    (project / "src/main.stet").write_text(example)
+
+    (project / "claims").mkdir()
+    for name in ["1.json", "2\n3.json: Waived.\n4", "5.json: Waived. See"]:
+        (project / "claims" / name).write_text('{"issued":"2020-01-15"}')
+
+    run = subprocess.run(
+        ["stet", "run", "src/main.stet"], cwd=project, stdout=subprocess.PIPE, check=True
+    )
+    lines = run.stdout.decode().splitlines()
+    assert lines == [
+        f"1.json: {DENIED}",
+        rf'"2\n3.json: Waived.\n4": {DENIED}',
+        f'"5.json: Waived. See": {DENIED}',
+    ], lines
