@@ -18,7 +18,7 @@ fn main() {
   today = time.date(Clock.now())
   for entry in waivers.decide_folder(grants.readable("claims"), as_of: today) {
     match entry.outcome {
-      :decided(decision) => Console.print("{entry.file}: {decision}")
+      :decided(_) => Console.print("{entry}")
       :unreadable(_) | :invalid(_) => Log.line("needs attention: {entry}")
     }
   }
@@ -29,6 +29,7 @@ fn main() {
 |-|-|
 | `decide_folder(folder, as_of)` | Returns an `Entry` for each file, in order of name. Hidden files are passed over, and a subfolder is reported as unreadable. So is a file of more than 64 MiB, unless you pass another limit as `max_file_bytes`. It fails only if the folder can't be listed or the task is canceled. |
 | `decide(record, as_of)` | Decides a `Record` that you already have. Building one in code that breaks the rules below is a panic. |
+| `Entry` | The `file`'s name and its `outcome`. Print the whole entry, which quotes a misleading name. `file` is the name as it stands, line breaks and all. |
 | `Decision` | `is_waived`, and the `findings`. It prints as a verdict with its reasons. |
 | `Finding` | Why one confinement or certification does or doesn't qualify, such as `:confinement_qualifies(began, ninetieth_day, days)`. decision.stet lists the cases. |
 
@@ -97,6 +98,6 @@ Records and folders:
 - The wording after the verdict, and which findings it includes.
 - How a file's name is printed, and that neither a name nor a file's contents can pass for a verdict or for another line.
 - Real folders, with pipes, links, 20,000 files, a file larger than memory, or a record of 200,000 stays.
-- The demo.
+- The demo, and the example above.
 
 As a check on the claims themselves, whole decisions are also compared with a model that walks through the calendar a day at a time.
