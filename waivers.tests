@@ -66,6 +66,16 @@ test "a file's name can't forge a line of the register" {
   expect register() == [`"a.json: Waived.\nb.json": ` + denied]
 }
 
+test "a file's name can't imitate a verdict or another claim's name" {
+  // These have a space that doesn't break, a letter like a colon, a space of no width, and a
+  // Cyrillic o.
+  file =
+    each("a.json:\u{a0}Waived. See", "a.json\u{a4fd} Waived. See", "a.json\u{200b}", "a.js\u{43e}n")
+
+  put(file, short_stay)
+  expect register() == ["\"{file}\": {denied}"]
+}
+
 fn line_for(file: Str) -> Text {
   "{Entry { file, outcome: :decided(Decision { is_waived: false, findings: [] }) }}"
 }
