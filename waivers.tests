@@ -109,6 +109,9 @@ test "any name reads back from its line, which is safe to print" (parts: List<Na
     expect json.try_decode<Text>(line.trim_suffix(no_grounds)) == file
   } else {
     expect line.cut_text(": ").0 == file
+
+    // With no quotes to warn the reader, no character may be a look-alike of another, or unseen.
+    expect line.is_ascii()
   }
 }
 
