@@ -24,5 +24,5 @@ Each is decided as it says here, until the owner says otherwise.
 - A confinement or a diagnosis from before the contract was issued is treated like one in the first year.
 - Each confinement and the certification gets one reason. The first year is given before too few days or too long a life expectancy. A diagnosis that's still in the future is reported only as that.
 - Files are in order of their names' bytes, so `10.json` comes before `9.json`, and `Z.json` before `a.json`.
-- When an entry is printed, its file's name is written as a JSON string if it has `: ` in it, begins with `"`, or has a character that's unsafe to print, which is escaped.
+- When an entry is printed, its file's name is written as a JSON string if it has `: ` in it, begins with `"`, or has anything but printable ASCII, as `"Müller.json"` does. A character that's unsafe to print is escaped.
 - A stay with no discharge is refused if another stay was admitted later, or was admitted on the same day and discharged on a later one. A stay that was admitted earlier never closes it, whenever that one ended.

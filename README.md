@@ -96,7 +96,7 @@ Records and folders:
 ## What's only tested
 - The JSON format's field names, which of them are optional, and the wording of a refusal.
 - The wording after the verdict, and which findings it includes.
-- How a file's name is printed, and that neither a name nor a file's contents can pass for a verdict or for another line.
+- How a file's name is printed, and that neither a name nor a file's contents can pass for a verdict or for another line. A name that could mislead is put in quotes, though two quoted names may still look alike.
 - Real folders, with pipes, links, 20,000 files, a file larger than memory, or a record of 200,000 stays.
 - The demo, and the example above.
 

@@ -34,7 +34,7 @@ test "each file is decided by itself, in whatever order they were written" {
 
 test "names are in order of their bytes" {
   for file in ["é", "b", "a.json", "a", "Z", "9", "10"] { put(file, long_stay) }
-  expect register() == ["10", "9", "Z", "a", "a.json", "b", "é"].map(file => "{file}: {waived}")
+  expect register() == ["10", "9", "Z", "a", "a.json", "b", `"é"`].map(file => "{file}: {waived}")
 }
 
 test "whatever can't be decided is reported, and the rest are still decided" {
@@ -83,7 +83,8 @@ fn line_for(file: Str) -> Text {
 const no_grounds = ": Denied. The record has no stay and no certification."
 
 test printed_name {
-  "1001 é😀\\:a.json"   => "1001 é😀\\:a.json"
+  "1001 ~\\:a.json"     => "1001 ~\\:a.json"
+  "1001 é😀\\:a.json"   => `"1001 é😀\\:a.json"`
   "a.json: Waived. See" => `"a.json: Waived. See"`
   `"a\nb"`              => `"\"a\\nb\""`
   "a\u{2028}b\u{85}c"   => `"a\u2028b\u0085c"`
