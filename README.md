@@ -27,13 +27,13 @@ fn main() {
 
 | Name | What it is |
 |-|-|
-| `decide_folder(folder, as_of)` | Returns an `Entry` for each file, in order of name. Hidden files are passed over, and a subfolder is reported as unreadable. So is a file of more than 64 MiB, unless you pass another limit as `max_file_bytes`. It fails only if the folder can't be listed or the task is canceled. |
-| `decide(record, as_of)` | Decides a `Record` that you already have. Building one in code that breaks the rules below is a panic. |
+| `decide_folder(folder, as_of)` | Returns an `Entry` for each file, in order of name. Hidden files, whose names begin with a dot, are passed over, and a subfolder is reported as unreadable. So is a file of more than 64 MiB, unless you pass another limit as `max_file_bytes`. It fails only if the folder can't be listed or the task is canceled. |
+| `decide(record, as_of)` | Decides a `Record` that you already have. Building one in code that breaks the rules below is a panic. To read one from JSON yourself, use `json.decode_strict`, since `json.decode` skips a misspelled `discharged` and leaves the owner confined. |
 | `Entry` | The `file`'s name and its `outcome`. Print the whole entry, which quotes a misleading name. `file` is the name as it stands, line breaks and all. |
 | `Decision` | `is_waived`, and the `findings`. It prints as a verdict with its reasons. |
 | `Finding` | Why one confinement or certification does or doesn't qualify, such as `:confinement_qualifies(began, ninetieth_day, days)`. decision.stet lists the cases. |
 
-`as_of` is the date of the decision. Only the days before it count, so an owner who is still in a facility can be denied today and qualify next month.
+`as_of` is the date of the decision. Only the days before it count, so an owner who is still in a facility can be denied today and qualify next month. The example takes today's date in UTC, which on an American evening is already tomorrow, so pass your own business date if that matters.
 
 ## A claim record
 Each claim is one JSON file, and is known by the file's name.
@@ -79,19 +79,20 @@ Its reasons:
 Records and folders:
 - An open stay is refused exactly when another was admitted later, or was admitted on the same day and discharged on a later one. So a missing discharge never makes the gap before a later admission count.
 - Every listed file that isn't hidden gets one entry, in order of name.
-- A file that can be read, and is JSON for a valid record, is decided. It's `:invalid` only if it isn't such JSON, and `:unreadable` only if reading it failed.
+- A file that can be read, and is JSON for a valid record, is decided. It's `:invalid` only if it isn't such JSON, and `:unreadable` only if reading it failed, as it does for a file over the limit.
 - No file is read past `max_file_bytes`.
 - A file's decision is worked out from its own contents and `as_of` alone, so the order of reading can't change it.
 - `decide_folder` fails only if the listing fails or a read is canceled. Nothing in a file can make it panic, and deciding a record always ends.
 
 ## Where the proofs stop
 - They assume the claims of Stet's standard library, which says what a JSON text means and how dates are numbered.
+- They take a record's dates at their word. A stay that's left open by mistake, or has a stand-in discharge such as 9999-12-31, counts as time in a facility up to `as_of`.
 - They start from what the listing and the reads return, so they don't cover a file that changes meanwhile.
 - They assume that memory doesn't run out. A file within the limit is read whole, and deciding it can take about six times its size.
 - A `Decision` or an `Entry` that you build yourself is printed as it stands. Nothing checks its verdict against its findings.
 
 ## What's checked at run time
-- A record's own rules, which are listed under "A claim record", are checked whenever one is read or built.
+- A record's own rules, which are listed under "A claim record", are checked whenever one is read or built. Unknown fields are refused only by `decide_folder` and `json.decode_strict`.
 
 ## What's only tested
 - The JSON format's field names, which of them are optional, and the wording of a refusal.
