@@ -41,7 +41,7 @@ pub fn decide(claim_record: Record, as_of: Date) -> Decision {
 }
 
 // Decides every claim in the folder, and returns the entries in order of their files' names. Only
-// hidden files are passed over, and one of more than `max_file_bytes` is unreadable. It fails if
+// hidden files are passed over, and a file larger than `max_file_bytes` is unreadable. It fails if
 // the folder can't be listed or the task is canceled.
 pub fn decide_folder(
   folder: grants.Readable,
