@@ -53,6 +53,45 @@ test "whatever can't be decided is reported, and the rest are still decided" {
   ]
 }
 
+// Takes stays such as "2024-01-01 2024-02-01", or just the admission of one that's open. It writes
+// them as they stand, even if they break a record's rules.
+fn written(stays: [Str]) -> Text {
+  listed = stays.map(stay => {
+    (admitted, discharged) = stay.cut(' ')
+    discharge = if discharged is some(day) { `,"discharged":"` + day + `"` } else { "" }
+    `{"admitted":"` + admitted + `"` + discharge + "}"
+  })
+
+  `{"issued":"2022-01-01","stays":[` + listed.join(",") + "]}"
+}
+
+const invalid = "Not decided. The record isn't valid:"
+
+const left_open =
+  "has a stay with no discharge, although another was admitted or discharged after it began"
+
+fn waived_from_2024(days: Int) -> Text {
+  "Waived. The confinement from 2024-01-01 reached 90 days on 2024-03-30, and has {days} in all."
+}
+
+test "a stay that was entered twice, once with no discharge, isn't decided" {
+  closed = "2024-01-01 2024-01-20"
+  open = each("2024-01-02", "2024-01-19")
+  put("a.json", written(each([closed, open], [open, closed])))
+  expect register() == ["a.json: {invalid} {left_open}"]
+}
+
+test "an open stay may begin on the day of a discharge, and closed stays may overlap" {
+  put("a.json", written(["2024-01-01 2024-01-20", "2024-01-20"]))
+  put("b.json", written(["2024-01-01 2024-03-01", "2024-02-20 2024-04-15"]))
+  put("c.json", written(["2025-11-01", "2025-11-01", "2025-11-01 2025-11-01"]))
+  expect register() == [
+    "a.json: {waived_from_2024(731)}",
+    "b.json: {waived_from_2024(105)}",
+    "c.json: Denied. The confinement from 2025-11-01 has 61 of the 90 days needed.",
+  ]
+}
+
 test "a file over the limit is reported, and one at the limit is decided" {
   put("a.json", long_stay + " ")
   put("b.json", long_stay)
