@@ -70,6 +70,20 @@ pub proof fn a_gap_never_counts(record: Record, as_of: Date, later: Stay, day: I
   }
 }
 
+// Nor does it keep an owner confined through a discharge that's on record. Each day that's counted
+// is in a stay that has a discharge, or in one that began no earlier than that discharge.
+pub proof fn a_discharge_is_never_overlooked(record: Record, as_of: Date, ended: Stay, day: Int) {
+  require record.stays.has(ended), ended.discharged is not none
+
+  spec left = epoch_day(ended.discharged else ended.admitted)
+
+  claim if is_in_facility(record.periods(as_of), day) {
+    any stay in record.stays {
+      covers(stay, day) and (stay.discharged is not none or epoch_day(stay.admitted) >= left)
+    }
+  }
+}
+
 // Nobody is waived if all that they claim for began within 365 days of the contract's issue.
 pub proof fn no_waiver_from_the_first_year(record: Record, as_of: Date) {
   require every stay in record.stays { days_after_issue(record, stay.admitted) < 365 }
@@ -155,4 +169,12 @@ pub proof fn order_of_stays_is_ignored(a: Record, b: Record, as_of: Date) {
   confinement.order_is_ignored(a.periods(as_of), b.periods(as_of))
 
   prove a.next_admission(as_of) == b.next_admission(as_of)
+}
+
+// Whether a record is refused doesn't depend on the order of its stays either. If they make a
+// record in one order, they do in any other.
+pub proof fn no_order_of_stays_is_refused(record: Record, stays: List<Stay>) {
+  require every stay in stays { record.stays.has(stay) }
+
+  claim Record { ..record, stays }.stays == stays
 }

@@ -92,15 +92,13 @@ pub spec fn is_elapsed_part(period: Period, stay: Stay, as_of: Date) -> Bool {
     and epoch_day(period.discharged) == min(epoch_day(stay.discharged else as_of), epoch_day(as_of))
 }
 
-// Some stay has no discharge, although another was admitted later, or was admitted on the same day
-// and discharged on a later one.
+// Some stay has no discharge, although another was admitted or discharged on a later day than its
+// admission.
 pub spec fn has_a_stay_left_open(stays: [Stay]) -> Bool {
   any open in stays {
     open.discharged is none and any other in stays {
       epoch_day(other.admitted) > epoch_day(open.admitted)
-        or other.admitted == open.admitted
-          and other.discharged is some(discharged)
-          and epoch_day(discharged) > epoch_day(open.admitted)
+        or other.discharged is some(discharged) and epoch_day(discharged) > epoch_day(open.admitted)
     }
   }
 }

@@ -1,0 +1,59 @@
+// Compares refusals with an examiner who looks at each stay, and at each pair of them.
+
+import json { Json }
+import time { Date }
+import ../record
+import ../helpers { date }
+
+// A record as it was typed, which may break any rule about its stays.
+data TypedStay { admitted: Date, discharged: Date? }
+data TypedRecord { issued: Date, stays: List<TypedStay> }
+
+TypedRecord is Json
+
+// Returns every reason that's true of the stays.
+fn faults(stays: [TypedStay]) -> List<Text> {
+  var found = List<Text>()
+  for index, stay in stays {
+    if stay.discharged is some(discharged) {
+      place = `"stays[` + "{index}" + `]"`
+      if discharged < stay.admitted { found.push("{place}: has a discharge before its admission") }
+    } else {
+      for other in stays {
+        if other.admitted > stay.admitted or other.discharged is some(day) and day > stay.admitted {
+          found.push(
+            "has a stay with no discharge, although another was admitted or discharged after it began"
+          )
+        }
+      }
+    }
+  }
+
+  found
+}
+
+// There are only a few days, so that they often tie.
+type Day = Int where 0 <= it <= 3
+type Days = Int where -1 <= it <= 3
+type Length = open | days(Days)
+type Visits = List<(Day, Length)> where it.size <= 4
+
+fn typed(day: Day, length: Length) -> TypedStay {
+  admitted = Date { ..date("2024-01-01"), day: 1 + day }
+  discharged = match length {
+    :open => none
+    :days(days) => admitted.plus_days(days)
+  }
+
+  TypedStay { admitted, discharged }
+}
+
+test "a record is refused exactly when it breaks a rule, and for a true reason" (visits: Visits) {
+  stays = visits.map(((day, length)) => typed(day, length))
+  _ = record.parse(json.encode(TypedRecord { issued: date("2022-01-01"), stays })) catch e {
+    expect faults(stays).has("{e}")
+    return
+  }
+
+  expect faults(stays).is_empty()
+}
