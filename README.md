@@ -49,7 +49,13 @@ Each claim is one JSON file, and is known by the file's name.
 }
 ```
 
-`stays` and `certification` are optional. Stays may come in any order, and may overlap. Leave out `discharged` while the owner is still there, which only the latest stay can do. A discharge can't come before its admission, and the life expectancy is in whole months, so round a fraction up. A record that breaks these rules, or has an unknown field, is `:invalid`, and is neither waived nor denied.
+`stays` and `certification` are optional. Stays may come in any order, and those with discharges may overlap.
+
+- Leave out `discharged` while the owner is still there. Then no other stay can be admitted or discharged on a later day than that stay's admission. A transfer on the day of a discharge is fine, but one whose dates overlap is refused until it has its discharge, since it looks like one stay entered twice.
+- A discharge can't come before its admission.
+- The life expectancy is in whole months, so round a fraction up.
+
+A record that breaks these rules, or has an unknown field, is `:invalid`, whatever `as_of` is and whatever else it holds. It's neither waived nor denied.
 
 ## The demo
     stet build demo/main.stet -o tmp/register
@@ -77,7 +83,8 @@ Its reasons:
 - A printed decision begins with "Waived." if `is_waived`, and otherwise with "Denied." A printed entry has that word right after its name, or "Not decided." if it has no decision.
 
 Records and folders:
-- An open stay is refused exactly when another was admitted later, or was admitted on the same day and discharged on a later one. So a missing discharge never makes the gap before a later admission count.
+- An open stay is refused exactly when another was admitted or discharged on a later day than its admission. So a missing discharge never makes the gap before a later admission count, or keeps the owner confined through a discharge that's on record.
+- Whether a record is refused doesn't depend on the order of its stays.
 - Every listed file that isn't hidden gets one entry, in order of name.
 - A file that can be read, and is JSON for a valid record, is decided. It's `:invalid` only if it isn't such JSON, and `:unreadable` only if reading it failed, as it does for a file over the limit.
 - No file is read past `max_file_bytes`.

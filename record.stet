@@ -15,7 +15,8 @@ pub type Months = Int where 0 <= it
 pub data Certification { diagnosed: Date, life_expectancy_months: Months }
 
 pub data Record { issued: Date, stays: List<Stay> = [], certification: Certification? = none }
-  where not lacks_a_discharge(stays), "has a stay with no discharge that isn't the latest stay"
+  where not lacks_a_discharge(stays),
+    "has a stay with no discharge, although another was admitted or discharged after it began"
 
 pub Record is Json
 
@@ -29,18 +30,16 @@ pub fn parse(contents: [u8]) -> Record fails json.Error {
   json.decode_strict<Record>(contents)
 }
 
-// Whether a stay is still open although another has begun since. Its discharge was probably never
-// entered, and counting it would count the gap between the two.
+// Whether a stay is still open although another has begun or ended since. Its discharge was
+// probably never entered, or the stay was entered twice, and counting it would count time at home.
 fn lacks_a_discharge(stays: [Stay]) -> Bool {
   claim result == has_a_stay_left_open(stays)
 
   open =
     stays.filter(stay => stay.discharged is none).min_by(stay => stay.admitted) else return false
 
-  // A transfer on the day of an admission leaves an open stay and one of no days, which is fine.
-  stays.any(
-    stay => stay.admitted >= open.admitted and (stay.discharged else stay.admitted) > open.admitted
-  )
+  // A discharge on the day that the open stay began is a transfer, which is fine.
+  stays.any(stay => (stay.discharged else stay.admitted) > open.admitted)
 }
 
 // The owner's time in facilities up to `as_of`.

@@ -58,23 +58,24 @@ test "a certification needs a whole number of months" {
   expect refusal(start + `,"life_expectancy_months":12.5}}`) == field + "must be a whole number"
 }
 
-test "an open stay is refused if another has begun since" {
+test "an open stay is refused if another has begun or ended since" {
   later = each(
     `{"admitted":"2024-06-01"}`,
     `{"admitted":"2024-06-01","discharged":"2024-06-01"}`,
     `{"admitted":"2024-01-01","discharged":"2024-01-02"}`,
+    `{"admitted":"2023-12-01","discharged":"2024-01-02"}`,
   )
 
   open = `{"admitted":"2024-01-01"}`
   expect stay_refusal(each("{open},{later}", "{later},{open}"))
-    == "has a stay with no discharge that isn't the latest stay"
+    == "has a stay with no discharge, although another was admitted or discharged after it began"
 }
 
 test "an open stay may be repeated, or follow a transfer" {
   other = each(
     `{"admitted":"2024-01-01"}`,
     `{"admitted":"2024-01-01","discharged":"2024-01-01"}`,
-    `{"admitted":"2023-12-01","discharged":"2024-01-02"}`,
+    `{"admitted":"2023-12-01","discharged":"2024-01-01"}`,
   )
 
   expect with_stays(`{"admitted":"2024-01-01"},` + other).stays.size == 2

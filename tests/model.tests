@@ -132,9 +132,11 @@ fn History.written(self, seed: u64) -> (Record, Date) {
     stays.push(Stay { admitted, discharged: day })
   }
 
+  // An open stay that begins before a discharge is refused. refusal.tests draws those.
   if @is_still_confined {
     latest = stays.map(stay => stay.admitted).max() else day
-    stays.push(Stay { admitted: later(latest, 1) })
+    last_discharge = stays.filter_map(stay => stay.discharged).max() else day
+    stays.push(Stay { admitted: max(later(latest, 1), last_discharge) })
   }
 
   var rng = random.new(seed)
