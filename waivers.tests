@@ -17,8 +17,8 @@ const denied = "Denied. The confinement from 2024-04-01 has 61 of the 90 days ne
 
 fn put(file: Str, contents: Str) { Fs.write_file(file, contents) }
 
-fn register() -> List<Text> {
-  decide_folder(grants.fake_folder().readable, date("2026-01-01")).map(entry => "{entry}")
+fn register(as_of: Str = "2026-01-01") -> List<Text> {
+  decide_folder(grants.fake_folder().readable, date(as_of)).map(entry => "{entry}")
 }
 
 test "an empty folder has no claims" { expect register().is_empty() }
@@ -90,6 +90,53 @@ test "an open stay may begin on the day of a discharge, and closed stays may ove
     "b.json: {waived_from_2024(105)}",
     "c.json: Denied. The confinement from 2025-11-01 has 61 of the 90 days needed.",
   ]
+}
+
+const too_far = `"stays[0]": has a discharge more than 10,000 days after its admission`
+
+test "a stand-in discharge isn't decided, and holds up no other claim" {
+  put("a.json", written(["2024-01-01 9999-12-31", "2025-06-01 2025-06-10"]))
+  put("b.json", long_stay)
+  expect register() == ["a.json: {invalid} {too_far}", "b.json: {waived}"]
+}
+
+test "a mistyped year of discharge isn't decided, even with a certification that qualifies" {
+  put("a.json", written(["2024-01-01 2204-01-20"]))
+  put(
+    "b.json",
+    `
+      {
+        "issued": "2022-01-01",
+        "stays": [{"admitted": "2024-01-01", "discharged": "2204-01-20"}],
+        "certification": {"diagnosed": "2025-03-01", "life_expectancy_months": 6}
+      }
+      `,
+  )
+
+  expect register() == ["a.json: {invalid} {too_far}", "b.json: {invalid} {too_far}"]
+}
+
+test "a discharge is believed up to 10,000 days after its admission, even if it's still to come" {
+  put("a.json", written(["2024-01-01 2051-05-19"]))
+  put("b.json", written(["2024-01-01 2051-05-20"]))
+  put("c.json", written(["2025-10-01 2026-02-01"]))
+  expect register() == [
+    "a.json: {waived_from_2024(731)}",
+    "b.json: {invalid} {too_far}",
+    "c.json: Waived. The confinement from 2025-10-01 reached 90 days on 2025-12-29, and has 92 in all.",
+  ]
+}
+
+test "a stay with no discharge has no limit on its length" {
+  put("a.json", written(["2024-01-01"]))
+  expect register(as_of: "2051-05-20") == ["a.json: {waived_from_2024(10_001)}"]
+}
+
+test "a slip of entry is refused whatever the date of the decision" {
+  put("a.json", written(["2024-01-01 2024-01-20", "2024-01-02"]))
+  put("b.json", written(["2024-01-01 2204-01-20"]))
+  expect register(as_of: each("2023-01-01", "2024-01-10", "9999-12-31"))
+    == ["a.json: {invalid} {left_open}", "b.json: {invalid} {too_far}"]
 }
 
 test "a file over the limit is reported, and one at the limit is decided" {
