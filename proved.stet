@@ -84,6 +84,16 @@ pub proof fn a_discharge_is_never_overlooked(record: Record, as_of: Date, ended:
   }
 }
 
+// Nobody is taken to be confined by a discharge that's decades away, as a stand-in for "unknown" or
+// a mistyped century is. Each day that's counted is in an open stay, or in one of under 30 years.
+pub proof fn a_stand_in_discharge_never_counts(record: Record, as_of: Date, day: Int) {
+  claim if is_in_facility(record.periods(as_of), day) {
+    any stay in record.stays {
+      covers(stay, day) and (stay.discharged else stay.admitted).year < stay.admitted.year + 30
+    }
+  }
+}
+
 // Nobody is waived if all that they claim for began within 365 days of the contract's issue.
 pub proof fn no_waiver_from_the_first_year(record: Record, as_of: Date) {
   require every stay in record.stays { days_after_issue(record, stay.admitted) < 365 }

@@ -115,3 +115,20 @@ pub proof fn other_stays_are_accepted(
 
   claim Record { issued, stays, certification }.stays == stays
 }
+
+// The stay has no discharge, or has one from the day of its admission to 10,000 days after it.
+spec fn is_believable(admitted: Date, discharged: Date?) -> Bool {
+  discharged is not some(date) or 0 <= epoch_day(date) - epoch_day(admitted) <= 10_000
+}
+
+// Every stay is believable, however it was made.
+pub proof fn every_stay_is_believable(stay: Stay) {
+  claim is_believable(stay.admitted, stay.discharged)
+}
+
+// And nothing else about its dates keeps a stay from being made.
+pub proof fn believable_stays_are_accepted(admitted: Date, discharged: Date?) {
+  require is_believable(admitted, discharged)
+
+  claim Stay { admitted, discharged }.discharged == discharged
+}

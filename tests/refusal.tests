@@ -18,6 +18,9 @@ fn faults(stays: [TypedStay]) -> List<Text> {
     if stay.discharged is some(discharged) {
       place = `"stays[` + "{index}" + `]"`
       if discharged < stay.admitted { found.push("{place}: has a discharge before its admission") }
+      if stay.admitted.plus_days(10_000) is some(last) and discharged > last {
+        found.push("{place}: has a discharge more than 10,000 days after its admission")
+      }
     } else {
       for other in stays {
         if other.admitted > stay.admitted or other.discharged is some(day) and day > stay.admitted {
@@ -35,7 +38,7 @@ fn faults(stays: [TypedStay]) -> List<Text> {
 // There are only a few days, so that they often tie.
 type Day = Int where 0 <= it <= 3
 type Days = Int where -1 <= it <= 3
-type Length = open | days(Days)
+type Length = open | days(Days) | near_the_limit(Days) | on(Date) | unknown
 type Visits = List<(Day, Length)> where it.size <= 4
 
 fn typed(day: Day, length: Length) -> TypedStay {
@@ -43,6 +46,9 @@ fn typed(day: Day, length: Length) -> TypedStay {
   discharged = match length {
     :open => none
     :days(days) => admitted.plus_days(days)
+    :near_the_limit(days) => admitted.plus_days(9_999 + days)
+    :on(any_date) => some(any_date)
+    :unknown => some(date("9999-12-31"))
   }
 
   TypedStay { admitted, discharged }
