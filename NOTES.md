@@ -9,9 +9,8 @@ Each is decided as it says here, until the owner says otherwise.
 4. **Can bridging count against the owner?** Yes. A readmission that continues a confinement from the first year is part of that confinement, so it never qualifies, however long it lasts. That holds even if the first-year stay began and ended on the same day.
 5. **Does a waiver lapse?** No. The spec gives no deadline for claiming, so a confinement that ended years ago, or an old certification, still qualifies.
 6. **Can a claim be spread over several records?** No. One file is one claim, known by the file's name, and has to list all of the owner's stays. Files are never merged.
-7. **Is a discharge far in the future believed?** Yes. A stay that's "discharged" on 9999-12-31, or in 2204 for 2024, counts up to the date of the decision, even if a later admission follows it. If that date only stands for "unknown", a gap is counted and the waiver may be wrong. The alternative is to refuse it, as an open stay would be.
-8. **Can an owner who is still in a facility have a transfer booked?** Not with the current stay left open. That record is refused, even if the booked admission is after the date of the decision. The alternative is to leave the booking out and decide the rest.
-9. **Can a claim's file have a name that begins with a dot?** No. It's taken for a hidden file and gets no entry, even if it holds a valid record. The alternative is to list every file, such as `.DS_Store` and half-written ones.
+7. **Can an owner who is still in a facility have a transfer booked?** Not with the current stay left open. That record is refused, even if the booked admission is after the date of the decision. The alternative is to leave the booking out and decide the rest.
+8. **Can a claim's file have a name that begins with a dot?** No. It's taken for a hidden file and gets no entry, even if it holds a valid record. The alternative is to list every file, such as `.DS_Store` and half-written ones.
 
 ## Rules that must always hold
 1. An owner whose confinement began after the first contract year and reached 90 days gets the waiver. So does one who was diagnosed after that year and certified to have twelve months or less. Nobody else does.
@@ -21,7 +20,8 @@ Each is decided as it says here, until the owner says otherwise.
 5. A decision is the same whatever order the records are read in, and whatever order a record lists its stays in.
 6. A record that can't be understood is reported. It's never waived, denied or dropped, and doesn't hold up the others.
 7. No claim is waived or denied while it has a stay with no discharge, and any admission or discharge on a later day than that stay's admission.
-8. Whether a record is refused doesn't depend on the order of its stays.
+8. No claim is waived or denied on a record with a discharge more than 10,000 days after its admission.
+9. Whether a record is refused doesn't depend on the order of its stays.
 
 ## Other rules
 - Six months are calendar months, and include their last day: a discharge on January 15 is bridged through July 15, and one on August 31 through the end of February.

@@ -52,7 +52,7 @@ Each claim is one JSON file, and is known by the file's name.
 `stays` and `certification` are optional. Stays may come in any order, and those with discharges may overlap.
 
 - Leave out `discharged` while the owner is still there. Then no other stay can be admitted or discharged on a later day than that stay's admission. A transfer on the day of a discharge is fine, but one whose dates overlap is refused until it has its discharge, since it looks like one stay entered twice.
-- A discharge can't come before its admission.
+- A discharge can't come before its admission, or more than 10,000 days (about 27 years) after it, so don't write 9999-12-31 for "unknown". A wrong date within that limit is still believed, even if it's after `as_of`. A stay with no discharge has no limit on its length.
 - The life expectancy is in whole months, so round a fraction up.
 
 A record that breaks these rules, or has an unknown field, is `:invalid`, whatever `as_of` is and whatever else it holds. It's neither waived nor denied.
@@ -84,6 +84,7 @@ Its reasons:
 
 Records and folders:
 - An open stay is refused exactly when another was admitted or discharged on a later day than its admission. So a missing discharge never makes the gap before a later admission count, or keeps the owner confined through a discharge that's on record.
+- A discharge is refused exactly when it's before its admission, or more than 10,000 days after it.
 - Whether a record is refused doesn't depend on the order of its stays.
 - Every listed file that isn't hidden gets one entry, in order of name.
 - A file that can be read, and is JSON for a valid record, is decided. It's `:invalid` only if it isn't such JSON, and `:unreadable` only if reading it failed, as it does for a file over the limit.
@@ -93,7 +94,7 @@ Records and folders:
 
 ## Where the proofs stop
 - They assume the claims of Stet's standard library, which says what a JSON text means and how dates are numbered.
-- They take a record's dates at their word. A stay that's left open by mistake, or has a stand-in discharge such as 9999-12-31, counts as time in a facility up to `as_of`.
+- They take a valid record's dates at their word. A stay that's left open by mistake, with no later admission or discharge, counts as time in a facility up to `as_of`. One with a wrong discharge within the 10,000 days counts up to that discharge or `as_of`, even past a later admission.
 - They start from what the listing and the reads return, so they don't cover a file that changes meanwhile.
 - They assume that memory doesn't run out. A file within the limit is read whole, and deciding it can take about six times its size.
 - A `Decision` or an `Entry` that you build yourself is printed as it stands. Nothing checks its verdict against its findings.

@@ -44,7 +44,7 @@ test "separate confinements aren't added together" {
 }
 
 test "an owner who is still confined qualifies once 90 days have passed" {
-  discharged = each("", " 2026-06-01", " 9999-12-31")
+  discharged = each("", " 2026-06-01", " 2053-02-18")
   expect decided(["2025-10-03{discharged}"])
     == waived([:confinement_qualifies(date("2025-10-03"), date("2025-12-31"), 90)])
   expect decided(["2025-10-04{discharged}"])

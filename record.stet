@@ -4,10 +4,13 @@ import json { Json }
 import time { Date, epoch_day }
 import ./confinement { Period }
 
-// A stay in a nursing facility. `discharged` is none while the owner is still there.
+// A stay in a nursing facility. `discharged` is none while the owner is still there. A
+// discharge that's decades away stands for "unknown" or was mistyped, and would count time at home.
 pub data Stay { admitted: Date, discharged: Date? = none }
   where admitted.day_number() <= (discharged else admitted).day_number(),
-    "has a discharge before its admission"
+    "has a discharge before its admission",
+    (discharged else admitted).day_number() - admitted.day_number() <= 10_000,
+    "has a discharge more than 10,000 days after its admission"
 
 pub type Months = Int where 0 <= it
 

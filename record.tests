@@ -83,7 +83,7 @@ test "an open stay may be repeated, or follow a transfer" {
 
 test "a stay only runs up to the date of the decision" {
   record = with_stays(
-    each(`{"admitted":"2024-01-01"}`, `{"admitted":"2024-01-01","discharged":"9999-12-31"}`)
+    each(`{"admitted":"2024-01-01"}`, `{"admitted":"2024-01-01","discharged":"2051-05-19"}`)
   )
 
   expect record.periods(date("2023-12-31")).is_empty()
