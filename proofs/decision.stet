@@ -72,12 +72,6 @@ proof fn each_confinement_is_reported(
     if not is_bridged(periods, period.admitted) {
       any each in found { each.began == period.admitted }
     }
-  } by {
-    if found.first_where(each => includes(each, period)) is some(whole) {
-      time.epoch_day_round_trip(whole.began)
-      time.epoch_day_round_trip(period.admitted)
-      prove whole.began == period.admitted
-    }
   }
 
   prove every j in 0..found.size {
