@@ -104,9 +104,10 @@ Records and folders:
 
 ## What's only tested
 - The JSON format's field names, which of them are optional, and the wording of a refusal.
+- That the reason for refusing a record's stays is true of them.
 - The wording after the verdict, and which findings it includes.
 - How a file's name is printed, and that neither a name nor a file's contents can pass for a verdict or for another line. A name that could mislead is put in quotes, though two quoted names may still look alike.
 - Real folders, with pipes, links, 20,000 files, a file larger than memory, or a record of 200,000 stays.
 - The demo, and the example above.
 
-As a check on the claims themselves, whole decisions are also compared with a model that walks through the calendar a day at a time.
+As a check on the claims themselves, whole decisions are also compared with a model that walks through the calendar a day at a time, and refusals with one that looks at each pair of stays.
