@@ -17,9 +17,21 @@ pub type Months = Int where 0 <= it
 // A physician's certification of a terminal illness.
 pub data Certification { diagnosed: Date, life_expectancy_months: Months }
 
-pub data Record { issued: Date, stays: List<Stay> = [], certification: Certification? = none }
+pub type Cents = Int where 0 <= it <= 10_000_000_000
+
+// A withdrawal, with the surrender charge that falls on it unless that's waived.
+pub data Withdrawal { date: Date, charge_cents: Cents }
+
+pub data Record {
+  issued: Date,
+  stays: List<Stay> = [],
+  certification: Certification? = none,
+  withdrawals: List<Withdrawal> = [],
+}
   where not lacks_a_discharge(stays),
-    "has a stay with no discharge, although another was admitted or discharged after it began"
+    "has a stay with no discharge, although another was admitted or discharged after it began",
+    withdrawals.all(withdrawal => issued <= withdrawal.date),
+    "has a withdrawal before the contract was issued"
 
 pub Record is Json
 

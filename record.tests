@@ -15,7 +15,8 @@ test "a full record is read" {
         {"admitted": "2024-01-01", "discharged": "2024-02-01"},
         {"admitted": "2024-03-01", "discharged": null}
       ],
-      "certification": {"diagnosed": "2024-01-20", "life_expectancy_months": 6}
+      "certification": {"diagnosed": "2024-01-20", "life_expectancy_months": 6},
+      "withdrawals": [{"date": "2024-03-31", "charge_cents": 20000}]
     }
     `)
 
@@ -26,6 +27,7 @@ test "a full record is read" {
       Stay { admitted: date("2024-03-01") },
     ],
     certification: Certification { diagnosed: date("2024-01-20"), life_expectancy_months: 6 },
+    withdrawals: [Withdrawal { date: date("2024-03-31"), charge_cents: 20_000 }],
   }
 }
 
@@ -56,6 +58,37 @@ test "a certification needs a whole number of months" {
   expect refusal(start + `}}`) == field + "is needed"
   expect refusal(start + `,"life_expectancy_months":-1}}`) == field + "must be at least 0"
   expect refusal(start + `,"life_expectancy_months":12.5}}`) == field + "must be a whole number"
+}
+
+fn withdrawal_refusal(withdrawal: Str) -> Text {
+  refusal(`{"issued":"2022-01-01","withdrawals":[` + withdrawal + "]}")
+}
+
+fn charge_refusal(cents: Str) -> Text {
+  withdrawal_refusal(`{"date":"2024-03-31","charge_cents":` + cents + "}")
+}
+
+test "a charge is a whole number of cents, from 0 to 10,000,000,000" {
+  field = `"withdrawals[0].charge_cents": `
+  expect charge_refusal(each("0", "10000000000")) == "accepted"
+  expect charge_refusal(each("-1", "10000000001")) == field + "must be 0 to 10000000000"
+  expect charge_refusal(each("12.5", `"100"`)) == field + "must be a whole number"
+  expect charge_refusal("99999999999999999999") == field + "is out of range"
+}
+
+test "a withdrawal needs a date and a charge, and has no other field" {
+  expect withdrawal_refusal(`{"date":"2024-03-31"}`) == `"withdrawals[0].charge_cents": is needed`
+  expect withdrawal_refusal(`{"charge_cents":1}`) == `"withdrawals[0].date": is needed`
+  expect withdrawal_refusal(`{"date":"2024-03-31","charge_cents":1,"amount":9}`)
+    == `"withdrawals[0]": line 1: the name at column 77 isn't allowed here`
+}
+
+test "a withdrawal can be made on the day of issue, but no earlier" {
+  on_issue = `{"date":"2022-01-01","charge_cents":0}`
+  early = `{"date":"2021-12-31","charge_cents":0}`
+  expect withdrawal_refusal(on_issue) == "accepted"
+  expect withdrawal_refusal(each(early, "{on_issue},{early}", "{early},{on_issue}"))
+    == "has a withdrawal before the contract was issued"
 }
 
 test "an open stay is refused if another has begun or ended since" {

@@ -21,6 +21,8 @@ pub type Record = record.Record
 pub type Stay = record.Stay
 pub type Certification = record.Certification
 pub type Months = record.Months
+pub type Withdrawal = record.Withdrawal
+pub type Cents = record.Cents
 pub type Decision = decision.Decision
 pub type Finding = decision.Finding
 

@@ -139,6 +139,22 @@ test "a slip of entry is refused whatever the date of the decision" {
     == ["a.json: {invalid} {left_open}", "b.json: {invalid} {too_far}"]
 }
 
+test "a bad withdrawal isn't decided, and holds up no other claim" {
+  field = `"withdrawals[0].charge_cents":`
+  (withdrawal, reason) = each(
+    (`"date":"2021-12-31","charge_cents":1`, "has a withdrawal before the contract was issued"),
+    (`"date":"2024-03-31","charge_cents":-1`, "{field} must be 0 to 10000000000"),
+    (`"date":"2024-03-31","charge_cents":12.5`, "{field} must be a whole number"),
+    (`"date":"2024-03-31","charge_cents":10000000001`, "{field} must be 0 to 10000000000"),
+    (`"date":"2024-03-31"`, "{field} is needed"),
+  )
+
+  stays = `"stays":[{"admitted":"2024-01-01","discharged":"2024-04-15"}]`
+  put("a.json", `{"issued":"2022-01-01",` + stays + `,"withdrawals":[{` + withdrawal + "}]}")
+  put("b.json", long_stay)
+  expect register() == ["a.json: {invalid} {reason}", "b.json: {waived}"]
+}
+
 test "a file over the limit is reported, and one at the limit is decided" {
   put("a.json", long_stay + " ")
   put("b.json", long_stay)

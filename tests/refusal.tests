@@ -1,13 +1,15 @@
-// Compares refusals with an examiner who looks at each stay, and at each pair of them.
+// Compares refusals with an examiner who looks at each stay, each pair of them, and each
+// withdrawal.
 
 import json { Json }
 import time { Date }
 import ../record
 import ../helpers { date }
 
-// A record as it was typed, which may break any rule about its stays.
+// A record as it was typed, which may break any rule about its stays or its withdrawals.
 data TypedStay { admitted: Date, discharged: Date? }
-data TypedRecord { issued: Date, stays: List<TypedStay> }
+data TypedWithdrawal { date: Date, charge_cents: Int }
+data TypedRecord { issued: Date, stays: List<TypedStay>, withdrawals: List<TypedWithdrawal> = [] }
 
 TypedRecord is Json
 
@@ -62,4 +64,43 @@ test "a record is refused exactly when it breaks a rule, and for a true reason" 
   }
 
   expect faults(stays).is_empty()
+}
+
+// Returns every reason that's true of the withdrawals.
+fn withdrawal_faults(issued: Date, withdrawals: [TypedWithdrawal]) -> List<Text> {
+  var found = List<Text>()
+  for index, withdrawal in withdrawals {
+    if withdrawal.date < issued {
+      found.push("has a withdrawal before the contract was issued")
+    }
+
+    if withdrawal.charge_cents < 0 or withdrawal.charge_cents > 10_000_000_000 {
+      found.push(`"withdrawals[` + "{index}" + `].charge_cents": must be 0 to 10000000000`)
+    }
+  }
+
+  found
+}
+
+type Charge = near_zero(Days) | near_the_limit(Days)
+type Charges = List<(Day, Charge)> where it.size <= 4
+
+test "so is a record with withdrawals" (visits: Visits, charges: Charges) {
+  issued = date("2022-01-02")
+  stays = visits.map(((day, length)) => typed(day, length))
+  withdrawals = charges.map(((day, charge)) => TypedWithdrawal {
+    date: Date { ..issued, day: 1 + day },
+    charge_cents: match charge {
+      :near_zero(cents) => cents
+      :near_the_limit(cents) => 10_000_000_000 - cents
+    },
+  })
+
+  reasons = faults(stays) + withdrawal_faults(issued, withdrawals)
+  _ = record.parse(json.encode(TypedRecord { issued, stays, withdrawals })) catch e {
+    expect reasons.has("{e}")
+    return
+  }
+
+  expect reasons.is_empty()
 }
