@@ -63,9 +63,9 @@ A record that breaks these rules, or has an unknown field, is `:invalid`, whatev
 
 It prints this, and exits with 1 because the last claim couldn't be decided:
 
-    1001-readmitted.json: Waived. The confinement from 2025-01-01 reached 90 days on 2025-09-19, and has 101 in all.
+    1001-readmitted.json: Waived. The confinement from 2025-01-01 reached 90 days on 2025-09-19, and has 101 in all. Withdrawals are free from 2025-09-20 through 2025-12-30.
     1002-first-year.json: Denied. The confinement from 2025-07-01 began before the first contract year was over.
-    1003-terminal.json: Waived. The illness diagnosed on 2026-10-05 has a life expectancy of 9 months.
+    1003-terminal.json: Waived. The illness diagnosed on 2026-10-05 has a life expectancy of 9 months. Withdrawals are free from 2026-10-05 through 2027-10-05.
     1004-still-confined.json: Denied. The confinement from 2026-11-01 has 61 of the 90 days needed.
     1005-typo.json: Not decided. The record isn't valid: "stays[0]": has a discharge before its admission
 

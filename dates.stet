@@ -1,6 +1,10 @@
-// The contract's two spans of calendar time: its first year, and the six months after a discharge.
+// The contract's spans of calendar time: its first year, the six months after a discharge, and the
+// twelve after a diagnosis.
 
 import time { Date }
+
+// The calendar stops here, so free days that would run past it end on this date.
+pub const last_date = Date { year: 9999, month: 12, day: 31 }
 
 // Whether `date` is on or after the contract's first anniversary. For a contract issued on
 // February 29, that is March 1.
@@ -20,7 +24,10 @@ pub fn is_within_six_months(discharged: Date, admitted: Date) -> Bool {
   admitted <= last_day
 }
 
-// The same two rules for claims, written from the dates' parts and not by calendar arithmetic.
+// If that month is too short for the day, the twelve months end on its last day.
+pub fn twelve_months_after(diagnosed: Date) -> Date { diagnosed.plus_months(12) else last_date }
+
+// The same rules for claims, written from the dates' parts and not by calendar arithmetic.
 
 pub spec fn past_first_year(issued: Date, date: Date) -> Bool {
   years = date.year - issued.year

@@ -29,3 +29,13 @@ test bridged {
   "2025-02-28", "2025-08-29" => false
   "9999-10-01", "9999-12-31" => true
 }
+
+fn a_year_after(diagnosed: Str) -> Text { "{twelve_months_after(date(diagnosed))}" }
+
+test a_year_after {
+  "2024-07-01" => "2025-07-01"
+  "2024-02-29" => "2025-02-28"
+  "2023-02-28" => "2024-02-28"
+  "9998-12-30" => "9999-12-30"
+  "9999-01-01" => "9999-12-31"
+}

@@ -8,13 +8,15 @@ import ./confinement {
   is_confinement, is_ninetieth_day, is_unbroken, required_days,
 }
 import ./dates { is_after_first_year, past_first_year }
+import ./free_days { FreeDays, FreePeriod }
 import ./record { Certification, Record }
 
 const max_life_expectancy_months = 12
 
 // `findings` has one for each confinement, earliest first, then one for any stays that haven't
-// begun yet, and then one for the certification if there is one.
-pub data Decision { is_waived: Bool, findings: List<Finding> }
+// begun yet, and then one for the certification if there is one. `is_waived` only says that the
+// owner has qualified at some time, and `free_periods` says when withdrawals are free.
+pub data Decision { is_waived: Bool, findings: List<Finding>, free_periods: List<FreePeriod> = [] }
 
 // Why a confinement or a certification does or doesn't qualify, with the dates that settle it.
 pub type Finding =
@@ -58,19 +60,26 @@ pub Finding is Shown {
   }
 }
 
-// The verdict, and then the findings that it rests on.
+// The verdict, the findings that it rests on, and then any free periods.
 pub Decision is Shown {
   fn text(self) -> Text {
     claim result.starts_with(if @is_waived { "Waived." } else { "Denied." })
 
     verdict = if @is_waived { "Waived" } else { "Denied" }
-    if @findings.is_empty() {
-      return "{verdict}. The record has no stay and no certification."
+    var line = "{verdict}. {@reasons()}"
+    if not @free_periods.is_empty() {
+      periods = @free_periods.map(period => period.text())
+      line.add(" Withdrawals are free {periods.join(", and ")}.")
     }
 
-    reasons = @findings.filter(finding => finding.qualifies() == @is_waived)
-    "{verdict}. {reasons.map(finding => finding.text()).join(" ")}"
+    line
   }
+}
+
+fn Decision.reasons(self) -> Text {
+  if @findings.is_empty() { return "The record has no stay and no certification." }
+  reasons = @findings.filter(finding => finding.qualifies() == @is_waived)
+  reasons.map(finding => finding.text()).join(" ")
 }
 
 pub fn decide(record: Record, as_of: Date) -> Decision {
@@ -103,7 +112,8 @@ pub fn decide(record: Record, as_of: Date) -> Decision {
   claim never panics
   claim terminates
 
-  found = confinements(record.periods(as_of))
+  elapsed = record.periods(as_of)
+  found = confinements(elapsed)
   var findings = found.map(each => judge_confinement(record.issued, each))
   proof qualifying_is_found(record.issued, periods, found)
   prove every each in found {
@@ -123,7 +133,19 @@ pub fn decide(record: Record, as_of: Date) -> Decision {
     findings.push(judge_illness(record.issued, certification, as_of))
   }
 
-  Decision { is_waived: findings.any(finding => finding.qualifies()), findings }
+  free = free_days_of(record, as_of, elapsed, found)
+  Decision {
+    is_waived: findings.any(finding => finding.qualifies()),
+    findings,
+    free_periods: free.periods(as_of, record.is_still_in(as_of)),
+  }
+}
+
+fn free_days_of(record: Record, as_of: Date, periods: [Period], found: [Confinement]) -> FreeDays {
+  qualifying = found.filter(each => judge_confinement(record.issued, each).qualifies())
+  illness = record.certification.map(each => judge_illness(record.issued, each, as_of))
+  diagnosed = if illness is some(:illness_qualifies(date, _)) { some(date) } else { none }
+  FreeDays.new(periods, qualifying, diagnosed)
 }
 
 fn judge_confinement(issued: Date, found: Confinement) -> Finding {

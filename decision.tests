@@ -10,14 +10,25 @@ fn certified(diagnosed: Str, months: record.Months) -> Certification {
   Certification { diagnosed: date(diagnosed), life_expectancy_months: months }
 }
 
-fn waived(take findings: List<Finding>) -> Decision { Decision { is_waived: true, findings } }
+// Takes free periods such as "2024-01-01 2024-02-01", or just the first day of one with no end yet.
+fn waived(take findings: List<Finding>, free: [Str]) -> Decision {
+  free_periods = free.map(text => {
+    (from, through) = text.cut(' ')
+    FreePeriod { from: date(from), through: through.map(date) }
+  })
+
+  Decision { is_waived: true, findings, free_periods }
+}
+
 fn denied(take findings: List<Finding>) -> Decision { Decision { is_waived: false, findings } }
 
 expect decided([]) == denied([])
 
 test "90 days from the first anniversary qualify, and 89 don't" {
-  expect decided(["2021-06-15 2021-09-13"])
-    == waived([:confinement_qualifies(date("2021-06-15"), date("2021-09-12"), 90)])
+  expect decided(["2021-06-15 2021-09-13"]) == waived(
+    [:confinement_qualifies(date("2021-06-15"), date("2021-09-12"), 90)],
+    ["2021-09-13 2021-12-12"],
+  )
   expect decided(["2021-06-15 2021-09-12"])
     == denied([:confinement_too_short(date("2021-06-15"), 89)])
 }
@@ -30,10 +41,13 @@ test "a confinement from the first year or before never qualifies" {
 test "a readmission is tied to a confinement from the first year, unless six months have passed" {
   expect decided(["2021-05-01 2021-05-10", "2021-11-10 2022-11-10"])
     == denied([:confinement_too_early(date("2021-05-01"))])
-  expect decided(["2021-05-01 2021-05-10", "2021-11-11 2022-11-11"]) == waived([
-    :confinement_too_early(date("2021-05-01")),
-    :confinement_qualifies(date("2021-11-11"), date("2022-02-08"), 365),
-  ])
+  expect decided(["2021-05-01 2021-05-10", "2021-11-11 2022-11-11"]) == waived(
+    [
+      :confinement_too_early(date("2021-05-01")),
+      :confinement_qualifies(date("2021-11-11"), date("2022-02-08"), 365),
+    ],
+    ["2022-02-09 2023-02-09"],
+  )
 }
 
 test "separate confinements aren't added together" {
@@ -46,7 +60,7 @@ test "separate confinements aren't added together" {
 test "an owner who is still confined qualifies once 90 days have passed" {
   discharged = each("", " 2026-06-01", " 2053-02-18")
   expect decided(["2025-10-03{discharged}"])
-    == waived([:confinement_qualifies(date("2025-10-03"), date("2025-12-31"), 90)])
+    == waived([:confinement_qualifies(date("2025-10-03"), date("2025-12-31"), 90)], ["2026-01-01"])
   expect decided(["2025-10-04{discharged}"])
     == denied([:confinement_too_short(date("2025-10-04"), 89)])
 }
@@ -57,10 +71,10 @@ test "what hasn't happened yet is reported, and doesn't qualify" {
 }
 
 test "a terminal illness needs twelve months or less, and a diagnosis after the first year" {
-  diagnosed = each("2021-06-15", "2026-01-01")
+  (diagnosed, last) = each(("2021-06-15", "2022-06-15"), ("2026-01-01", "2027-01-01"))
   months = each(0, 12)
   expect decided([], certified(diagnosed, months))
-    == waived([:illness_qualifies(date(diagnosed), months)])
+    == waived([:illness_qualifies(date(diagnosed), months)], ["{diagnosed} {last}"])
   expect decided([], certified(diagnosed, 13)) == denied([:life_expectancy_too_long(13)])
   expect decided([], certified("2021-06-14", months))
     == denied([:diagnosis_too_early(date("2021-06-14"))])
@@ -92,10 +106,11 @@ test "a waiver is worded with its grounds and their dates" {
   expect "{decided(stays, certified("2024-02-01", 1))}"
     == "Waived. The confinement from 2024-01-01 reached 90 days on 2024-03-30, and has 121 in all."
       + " The illness diagnosed on 2024-02-01 has a life expectancy of 1 month."
+      + " Withdrawals are free from 2024-02-01 through 2025-02-01."
 }
 
 test "a decision that a caller built is worded by its verdict, even with no findings" {
-  expect "{waived([])}" == "Waived. The record has no stay and no certification."
+  expect "{waived([], [])}" == "Waived. The record has no stay and no certification."
 }
 
 test "a denial is worded with every reason for it" {

@@ -88,6 +88,11 @@ internal fn Record.next_admission(self, as_of: Date) -> Date? {
   admissions.filter(date => date.is_after(as_of)).min_by(date => date.day_number())
 }
 
+// Whether the owner is in a facility on this date, and isn't discharged until a later one.
+internal fn Record.is_still_in(self, as_of: Date) -> Bool {
+  @stays.any(stay => stay.admitted <= as_of and (stay.discharged is not some(date) or as_of < date))
+}
+
 fn Stay.period(self, as_of: Date) -> Period? {
   if @admitted.is_after(as_of) { return none }
   discharged = if @discharged is some(date) and date.is_before(as_of) { date } else { as_of }

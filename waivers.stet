@@ -15,6 +15,7 @@ import io
 import json
 import time { Date }
 import ./decision
+import ./free_days
 import ./record { is_written_as }
 
 pub type Record = record.Record
@@ -25,6 +26,7 @@ pub type Withdrawal = record.Withdrawal
 pub type Cents = record.Cents
 pub type Decision = decision.Decision
 pub type Finding = decision.Finding
+pub type FreePeriod = free_days.FreePeriod
 
 // One line of the register. A claim is known by the name of its file.
 pub data Entry { file: Text, outcome: Outcome }

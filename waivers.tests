@@ -12,6 +12,7 @@ const short_stay =
 
 const waived =
   "Waived. The confinement from 2024-01-01 reached 90 days on 2024-03-30, and has 91 in all."
+    + " Withdrawals are free from 2024-03-31 through 2024-06-30."
 
 const denied = "Denied. The confinement from 2024-04-01 has 61 of the 90 days needed."
 
@@ -70,8 +71,9 @@ const invalid = "Not decided. The record isn't valid:"
 const left_open =
   "has a stay with no discharge, although another was admitted or discharged after it began"
 
-fn waived_from_2024(days: Int) -> Text {
+fn waived_from_2024(days: Int, end: Str = "with no end yet") -> Text {
   "Waived. The confinement from 2024-01-01 reached 90 days on 2024-03-30, and has {days} in all."
+    + " Withdrawals are free from 2024-03-31 {end}."
 }
 
 test "a stay that was entered twice, once with no discharge, isn't decided" {
@@ -87,7 +89,7 @@ test "an open stay may begin on the day of a discharge, and closed stays may ove
   put("c.json", written(["2025-11-01", "2025-11-01", "2025-11-01 2025-11-01"]))
   expect register() == [
     "a.json: {waived_from_2024(731)}",
-    "b.json: {waived_from_2024(105)}",
+    "b.json: {waived_from_2024(105, "through 2024-07-14")}",
     "c.json: Denied. The confinement from 2025-11-01 has 61 of the 90 days needed.",
   ]
 }
@@ -123,7 +125,8 @@ test "a discharge is believed up to 10,000 days after its admission, even if it'
   expect register() == [
     "a.json: {waived_from_2024(731)}",
     "b.json: {invalid} {too_far}",
-    "c.json: Waived. The confinement from 2025-10-01 reached 90 days on 2025-12-29, and has 92 in all.",
+    "c.json: Waived. The confinement from 2025-10-01 reached 90 days on 2025-12-29, and has 92 in all."
+      + " Withdrawals are free from 2025-12-30 with no end yet.",
   ]
 }
 

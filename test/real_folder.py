@@ -8,7 +8,10 @@ import subprocess
 import tempfile
 
 LONG_STAY = '{"issued":"2020-01-15","stays":[{"admitted":"2024-01-01","discharged":"2024-04-01"}]}'
-WAIVED = "Waived. The confinement from 2024-01-01 reached 90 days on 2024-03-30, and has 91 in all."
+WAIVED = (
+    "Waived. The confinement from 2024-01-01 reached 90 days on 2024-03-30, and has 91 in all."
+    " Withdrawals are free from 2024-03-31 through 2024-06-30."
+)
 
 
 def register(program, folder, as_of="2026-01-01"):
@@ -74,7 +77,8 @@ def a_long_record_counts_no_gap(program, folder):
 
     found = register(program, folder, as_of=day(400_005))
     reason = f"The confinement from 2024-01-01 reached 90 days on {day(178)}, and has 200005 in all."
-    assert found == (0, [f"a.json: Waived. {reason}"]), found
+    free = f"Withdrawals are free from {day(179)} with no end yet."
+    assert found == (0, [f"a.json: Waived. {reason} {free}"]), found
 
 
 with tempfile.TemporaryDirectory() as top:

@@ -3,6 +3,7 @@
 import random
 import time { Date }
 import ../decision { Decision, Finding, decide }
+import ../free_days { FreePeriod }
 import ../record { Certification, Record, Stay }
 import ../helpers { date }
 
@@ -45,7 +46,55 @@ fn examine(record: Record, as_of: Date) -> Decision {
     }
   }
 
-  Decision { is_waived, findings }
+  Decision { is_waived, findings, free_periods: free_periods(record, as_of, findings) }
+}
+
+// Whether `finding`, which is one of `findings`, makes the day free.
+fn frees(finding: Finding, findings: [Finding], stays: [Stay], day: Date) -> Bool {
+  if finding is :illness_qualifies(diagnosed, _) {
+    return diagnosed <= day <= months_after(diagnosed, 12)
+  }
+
+  :confinement_qualifies(began, ninetieth_day, _) = finding else return false
+  day > ninetieth_day and stays.any(stay => {
+    is_inside = stay.admitted <= day and (stay.discharged is not some(left) or day < left)
+    is_just_out = stay.discharged is some(left) and 0 <= time.days_between(left, day) <= 90
+    (is_inside or is_just_out) and confinement_of(stay, findings) == began
+  })
+}
+
+// The day that the stay's confinement began.
+fn confinement_of(stay: Stay, findings: [Finding]) -> Date? {
+  starts = findings.filter_map(finding => match finding {
+    :confinement_qualifies(began, _, _) | :confinement_too_early(began) => some(began)
+    :confinement_too_short(began, _) => some(began)
+    else => none
+  })
+
+  starts.last_where(began => began <= stay.admitted)
+}
+
+// A period that has an end reaches it within 400 days of `as_of`.
+fn free_periods(record: Record, as_of: Date, findings: [Finding]) -> List<FreePeriod> {
+  grounds = findings.filter(finding => finding.qualifies())
+  if grounds.is_empty() { return [] }
+  stays = record.stays.filter(stay => stay.admitted <= as_of)
+  var found = List<FreePeriod>(), was_free = false
+  for day in record.issued.through(later(as_of, 400)) {
+    is_free = grounds.any(ground => frees(ground, findings, stays, day))
+    if is_free and not was_free { found.push(FreePeriod { from: day, through: day }) }
+    if is_free { found[found.size - 1].through = day }
+    was_free = is_free
+  }
+
+  for stay in stays.filter(stay => stay.discharged is not some(left) or left > as_of) {
+    began = confinement_of(stay, findings)
+    if grounds.any(ground => ground is :confinement_qualifies(day, _, _) and began == day) {
+      found[found.size - 1].through = none
+    }
+  }
+
+  found
 }
 
 // Returns the first day of each confinement, and every day that it counts.
@@ -60,17 +109,17 @@ fn walk(stays: [Stay], as_of: Date) -> List<(Date, List<Date>)> {
 
     if not (bridged_through is some(last) and day <= last) { found.push((day, [])) }
     if is_inside and day < as_of { found[found.size - 1].1.push(day) }
-    bridged_through = six_months_after(day)
+    bridged_through = months_after(day, 6)
   }
 
   found
 }
 
-fn six_months_after(day: Date) -> Date {
-  (year, month) = if day.month <= 6 {
-    (day.year, day.month + 6)
+fn months_after(day: Date, months: Int) -> Date {
+  (year, month) = if day.month + months <= 12 {
+    (day.year, day.month + months)
   } else {
-    (day.year + 1, day.month - 6)
+    (day.year + 1, day.month + months - 12)
   }
 
   [0, 1, 2, 3].filter_map(short => Date.of(year, month, day.day - short))[0]
@@ -78,7 +127,7 @@ fn six_months_after(day: Date) -> Date {
 
 // Histories are drawn so that they often land on a rule's edge.
 type Nudge = Int where -3 <= it <= 3
-type Gap = overlap(u8) | transfer | days(u8) | about_six_months(Nudge)
+type Gap = overlap(u8) | transfer | days(u8) | about_90(Nudge) | about_six_months(Nudge)
 type Length = same_day | days(u8) | about_30(Nudge) | about_45(Nudge) | about_90(Nudge)
 type Visits = List<(Gap, Length)> where it.size <= 6
 type IssueDay = Int where 0 <= it <= 1500
@@ -100,6 +149,7 @@ fn Gap.size(self) -> Int {
     :overlap(days) => -Int(days)
     :transfer => 0
     :days(days) => days
+    :about_90(nudge) => 90 + nudge
     :about_six_months(nudge) => 182 + nudge
   }
 }
