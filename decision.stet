@@ -3,6 +3,7 @@
 part proofs/decision
 
 import time { Date, epoch_day }
+import ./answers { Answer, Totals, add_up, answer_all }
 import ./confinement {
   Confinement, Period, confinements, begins_on, days_in_facility, ends_on, includes, is_bridged,
   is_confinement, is_ninetieth_day, is_unbroken, required_days,
@@ -15,8 +16,14 @@ const max_life_expectancy_months = 12
 
 // `findings` has one for each confinement, earliest first, then one for any stays that haven't
 // begun yet, and then one for the certification if there is one. `is_waived` only says that the
-// owner has qualified at some time, and `free_periods` says when withdrawals are free.
-pub data Decision { is_waived: Bool, findings: List<Finding>, free_periods: List<FreePeriod> = [] }
+// owner has qualified at some time, and it's the `answers` that settle the money.
+pub data Decision {
+  is_waived: Bool,
+  findings: List<Finding>,
+  free_periods: List<FreePeriod> = [],
+  answers: List<Answer> = [],
+  totals: Totals = Totals {},
+}
 
 // Why a confinement or a certification does or doesn't qualify, with the dates that settle it.
 pub type Finding =
@@ -60,7 +67,7 @@ pub Finding is Shown {
   }
 }
 
-// The verdict, the findings that it rests on, and then any free periods.
+// The verdict, the findings that it rests on, any free periods, and then the totals of any charges.
 pub Decision is Shown {
   fn text(self) -> Text {
     claim result.starts_with(if @is_waived { "Waived." } else { "Denied." })
@@ -72,6 +79,7 @@ pub Decision is Shown {
       line.add(" Withdrawals are free {periods.join(", and ")}.")
     }
 
+    if not @answers.is_empty() { line.add(" {@totals}") }
     line
   }
 }
@@ -134,10 +142,13 @@ pub fn decide(record: Record, as_of: Date) -> Decision {
   }
 
   free = free_days_of(record, as_of, elapsed, found)
+  answered = answer_all(record.withdrawals, free, as_of)
   Decision {
     is_waived: findings.any(finding => finding.qualifies()),
     findings,
     free_periods: free.periods(as_of, record.is_still_in(as_of)),
+    totals: add_up(answered),
+    answers: answered,
   }
 }
 

@@ -14,6 +14,7 @@ import grants
 import io
 import json
 import time { Date }
+import ./answers
 import ./decision
 import ./free_days
 import ./record { is_written_as }
@@ -27,6 +28,11 @@ pub type Cents = record.Cents
 pub type Decision = decision.Decision
 pub type Finding = decision.Finding
 pub type FreePeriod = free_days.FreePeriod
+pub type Ground = free_days.Ground
+pub type Answer = answers.Answer
+pub type Ruling = answers.Ruling
+pub type Totals = answers.Totals
+pub type TotalCents = answers.TotalCents
 
 // One line of the register. A claim is known by the name of its file.
 pub data Entry { file: Text, outcome: Outcome }

@@ -1,15 +1,21 @@
-// Free periods, as an examiner reads them. Each contract was issued on 2022-01-01.
+// Free periods, answers and totals, as an examiner reads them. Each contract was issued on
+// 2022-01-01.
 
-import waivers { Certification, Decision, Record }
+import waivers { Certification, Cents, Decision, Record, Withdrawal }
 import ../helpers { date, stay }
 
 const the_stay = "2024-01-01 2024-04-15"
 
-fn decided(stays: [Str], diagnosed: Str? = none, as_of: Str = "2026-01-01") -> Decision {
+fn decided(
+  stays: [Str],
+  diagnosed: Str? = none,
+  take withdrawals: List<Withdrawal> = [],
+  as_of: Str = "2026-01-01",
+) -> Decision {
   certification =
     diagnosed.map(day => Certification { diagnosed: date(day), life_expectancy_months: 6 })
 
-  record = Record { issued: date("2022-01-01"), stays: stays.map(stay), certification }
+  record = Record { issued: date("2022-01-01"), stays: stays.map(stay), certification, withdrawals }
   waivers.decide(record, date(as_of))
 }
 
@@ -82,4 +88,108 @@ test "a period stops where the calendar does" {
     == "from 9999-10-30 through 9999-12-31."
   expect free(decided([], "9999-12-31", as_of: "9999-12-31"))
     == "from 9999-12-31 through 9999-12-31."
+}
+
+fn charge(day: Str, charge_cents: Cents = 10_000) -> Withdrawal {
+  Withdrawal { date: date(day), charge_cents }
+}
+
+fn lines(decision: Decision) -> List<Text> {
+  var found: List<Text> = ["{decision}"]
+  for answer in decision.answers { found.push("{answer}") }
+  found
+}
+
+// What's printed after "The charge of $100.00 on" that day.
+fn answer_on(day: Str, stays: [Str], diagnosed: Str? = none) -> Text {
+  [answer] = decided(stays, diagnosed, [charge(day)]).answers else panic("a charge has one answer")
+  "{answer}".trim_prefix("The charge of $100.00 on {day} ")
+}
+
+const for_the_stay = "is waived for the confinement from 2024-01-01."
+const after_the_stay = "is due. The last free day was 2024-07-14."
+const unqualified = "is due. The owner hadn't qualified."
+
+test "each charge is answered in order of date, and they're added up" {
+  withdrawals: List<Withdrawal> = [
+    charge("2024-07-15", 80_005),
+    charge("2024-03-30"),
+    charge("2024-07-14", 125_000),
+    charge("2024-03-31", 20_000),
+  ]
+
+  expect lines(decided([the_stay], withdrawals: withdrawals)) == [
+    "Waived. The confinement from 2024-01-01 reached 90 days on 2024-03-30, and has 105 in all."
+      + " Withdrawals are free from 2024-03-31 through 2024-07-14."
+      + " Charges: $1,450.00 waived, $900.05 due, $0.00 pending.",
+    "The charge of $100.00 on 2024-03-30 is due. The owner hadn't qualified.",
+    "The charge of $200.00 on 2024-03-31 is waived for the confinement from 2024-01-01.",
+    "The charge of $1,250.00 on 2024-07-14 is waived for the confinement from 2024-01-01.",
+    "The charge of $800.05 on 2024-07-15 is due. The last free day was 2024-07-14.",
+  ]
+}
+
+test "a charge is due in a long gap, and waived on a readmission only if that's bridged" {
+  expect answer_on("2024-10-14", [the_stay, "2024-10-15 2024-10-20"]) == after_the_stay
+  expect answer_on("2024-10-15", [the_stay, "2024-10-15 2024-10-20"]) == for_the_stay
+  expect answer_on("2024-10-16", [the_stay, "2024-10-16 2024-10-20"]) == after_the_stay
+}
+
+test "a later confinement has its own 90 days to serve, and is its own ground" {
+  stays = [the_stay, "2025-01-01 2025-05-01"]
+  expect answer_on("2024-07-14", stays) == for_the_stay
+  expect answer_on("2025-03-31", stays) == after_the_stay
+  expect answer_on("2025-04-01", stays) == "is waived for the confinement from 2025-01-01."
+}
+
+test "a charge after the date of the decision is pending, even on a free day" {
+  (discharged, end) = each(
+    ("", "with no end yet"),
+    (" 2026-02-01", "with no end yet"),
+    (" 2026-01-01", "through 2026-04-01"),
+  )
+
+  withdrawals: List<Withdrawal> = [charge("2026-01-01"), charge("2026-01-02"), charge("2026-01-01")]
+  expect lines(decided(["2025-10-03{discharged}"], withdrawals: withdrawals)) == [
+    "Waived. The confinement from 2025-10-03 reached 90 days on 2025-12-31, and has 90 in all."
+      + " Withdrawals are free from 2026-01-01 {end}."
+      + " Charges: $200.00 waived, $0.00 due, $100.00 pending.",
+    "The charge of $100.00 on 2026-01-01 is waived for the confinement from 2025-10-03.",
+    "The charge of $100.00 on 2026-01-01 is waived for the confinement from 2025-10-03.",
+    "The charge of $100.00 on 2026-01-02 is pending.",
+  ]
+}
+
+test "a charge is waived for an illness from its diagnosis through twelve months later" {
+  expect answer_on("2024-02-28", [], "2024-02-29") == unqualified
+  expect answer_on(each("2024-02-29", "2025-02-28"), [], "2024-02-29")
+    == "is waived for the illness diagnosed on 2024-02-29."
+  expect answer_on("2025-03-01", [], "2024-02-29") == "is due. The last free day was 2025-02-28."
+}
+
+test "the confinement is the ground if both apply" {
+  expect answer_on("2024-07-14", [the_stay], "2024-07-01") == for_the_stay
+  expect answer_on("2024-07-15", [the_stay], "2024-07-01")
+    == "is waived for the illness diagnosed on 2024-07-01."
+}
+
+test "a denied claim ends with its totals too" {
+  totals = " Charges: $0.00 waived, $100.00 due, $0.00 pending."
+  expect "{decided(["2022-12-31"], withdrawals: [charge("2025-01-01")])}"
+    == "Denied. The confinement from 2022-12-31 began before the first contract year was over."
+      + totals
+  expect "{decided([], withdrawals: [charge("2025-01-01")])}"
+    == "Denied. The record has no stay and no certification." + totals
+}
+
+test "a charge of nothing on the day of issue is due, and has its totals" {
+  decision = decided([the_stay], withdrawals: [charge("2022-01-01", 0)])
+  expect "{decision}".ends_with(" Charges: $0.00 waived, $0.00 due, $0.00 pending.")
+  expect lines(decision)[1] == "The charge of $0.00 on 2022-01-01 {unqualified}"
+}
+
+test "charges on the same day are in order of size" {
+  withdrawals = [7, 10_000_000_000, 0, 7].map(cents => charge("2024-01-01", cents))
+  expect decided([], withdrawals: withdrawals).answers.map(answer => answer.withdrawal.charge_cents)
+    == [0, 7, 7, 10_000_000_000]
 }
