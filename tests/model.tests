@@ -2,9 +2,10 @@
 
 import random
 import time { Date }
+import ../answers { Answer, Ruling, Totals }
 import ../decision { Decision, Finding, decide }
 import ../free_days { FreePeriod }
-import ../record { Certification, Record, Stay }
+import ../record { Cents, Certification, Record, Stay, Withdrawal }
 import ../helpers { date }
 
 fn later(start: Date, days: Int) -> Date { start.plus_days(days) else panic("out of range") }
@@ -46,7 +47,44 @@ fn examine(record: Record, as_of: Date) -> Decision {
     }
   }
 
-  Decision { is_waived, findings, free_periods: free_periods(record, as_of, findings) }
+  answers = answer_each(record, as_of, findings)
+  totals = Totals {
+    waived_cents: charged(answers.filter(answer => answer.ruling is :waived(_))),
+    due_cents: charged(answers.filter(answer => answer.ruling is :due(_))),
+    pending_cents: charged(answers.filter(answer => answer.ruling is :pending)),
+  }
+
+  Decision {
+    is_waived,
+    findings,
+    free_periods: free_periods(record, as_of, findings),
+    answers,
+    totals,
+  }
+}
+
+fn charged(answers: [Answer]) -> Int { answers.sum(answer => answer.withdrawal.charge_cents) }
+
+fn answer_each(record: Record, as_of: Date, findings: [Finding]) -> List<Answer> {
+  last = record.withdrawals.map(withdrawal => withdrawal.date).max() else return []
+  var answers = List<Answer>(), last_free_day: Date? = none
+  for day in record.issued.through(last) {
+    // A confinement's finding comes before the illness's.
+    ruling: Ruling = match findings.first_where(each => frees(each, findings, record.stays, day)) {
+      _ if day > as_of => :pending
+      some(:confinement_qualifies(began, _, _)) => :waived(:confinement(began))
+      some(:illness_qualifies(diagnosed, _)) => :waived(:illness(diagnosed))
+      else => :due(last_free_day)
+    }
+
+    if ruling is :waived(_) { last_free_day = day }
+    on_the_day = record.withdrawals.filter(withdrawal => withdrawal.date == day)
+    for withdrawal in on_the_day.sorted_by(each => each.charge_cents) {
+      answers.push(Answer { withdrawal, ruling })
+    }
+  }
+
+  answers
 }
 
 // Whether `finding`, which is one of `findings`, makes the day free.
@@ -202,6 +240,37 @@ fn History.written(self, seed: u64) -> (Record, Date) {
 test "a decision agrees with a walk through the calendar" (history: History, seed: u64) {
   (record, as_of) = history.written(seed)
   expect decide(record, as_of) == examine(record, as_of)
+}
+
+// The record, with a withdrawal on every day from its issue until just after `as_of`, and some more
+// that fall on the same few days.
+fn with_withdrawals(record: Record, as_of: Date, more: [(Nudge, Cents)], seed: u64) -> Record {
+  last = max(record.issued, later(as_of, 2))
+  var withdrawals =
+    record.issued.through(last).map(day => Withdrawal { date: day, charge_cents: day.day })
+  for (nudge, charge_cents) in more {
+    withdrawals.push(Withdrawal { date: max(record.issued, later(as_of, nudge)), charge_cents })
+  }
+
+  var rng = random.new(seed)
+  rng.shuffle(edit withdrawals)
+  Record { ..record, withdrawals }
+}
+
+test "so do its answers and totals" (history: History, more: List<(Nudge, Cents)>, seed: u64) {
+  (written, as_of) = history.written(seed)
+  record = with_withdrawals(written, as_of, more, seed)
+  expect decide(record, as_of) == examine(record, as_of)
+}
+
+test "a settled answer is the one that was given on its own day" (history: History, seed: u64) {
+  (written, last) = history.written(seed)
+  as_of = later(last, 400)
+  for answer in decide(with_withdrawals(written, as_of, [], seed), as_of).answers {
+    if answer.ruling is :pending { continue }
+    alone = Record { ..written, withdrawals: [answer.withdrawal] }
+    expect decide(alone, answer.withdrawal.date).answers == [answer]
+  }
 }
 
 test "they agree on a readmission at about six months, after each day of two years" {
