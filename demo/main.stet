@@ -17,7 +17,12 @@ fn main() -> u8 {
   options = cli.read<Options>("register") catch e { return cli.report(e) }
   as_of = options.as_of else time.date(Clock.now())
   register = waivers.decide_folder(grants.readable(options.folder.path()), as_of)
-  for entry in register { Console.print("{entry}") }
+  for entry in register {
+    Console.print("{entry}")
+    if entry.outcome is :decided(decision) {
+      for answer in decision.answers { Console.print("  {answer}") }
+    }
+  }
 
   if register.all(entry => entry.outcome is :decided(_)) { 0 } else { 1 }
 }

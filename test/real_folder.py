@@ -4,6 +4,7 @@ import datetime
 import json
 import os
 import pathlib
+import random
 import subprocess
 import tempfile
 
@@ -81,6 +82,40 @@ def a_long_record_counts_no_gap(program, folder):
     assert found == (0, [f"a.json: Waived. {reason} {free}"]), found
 
 
+# After qualifying, the owner is back every 112 days for four stays of up to three days, so 94 days
+# in each 112 are free. The largest charge falls on the first and last of those, and of the others.
+def a_long_record_answers_every_withdrawal(program, folder):
+    def day(number):
+        return str(datetime.date(2024, 1, 1) + datetime.timedelta(number))
+
+    stays = [{"admitted": day(0), "discharged": day(90)}]
+    stays += [{"admitted": day(112 * (n // 4)), "discharged": day(112 * (n // 4) + n % 4)}
+              for n in range(4, 100_004)]
+    days = [112 * (n // 4) + [0, 93, 94, 111][n % 4] for n in range(4, 100_004)]
+    withdrawals = [{"date": day(number), "charge_cents": 10**10} for number in days]
+    random.Random(1).shuffle(stays)
+    random.Random(2).shuffle(withdrawals)
+    record = {"issued": "2020-01-15", "stays": stays, "withdrawals": withdrawals}
+    (folder / "a.json").write_text(json.dumps(record))
+
+    code, (entry, *answers) = register(program, folder, as_of="9999-12-31")
+    periods = [f"from {day(90)} through {day(205)}"]
+    periods += [f"from {day(112 * n)} through {day(112 * n + 93)}" for n in range(2, 25_001)]
+    half = "$5,000,000,000,000.00"
+    assert code == 0
+    assert entry == (
+        f"a.json: Waived. The confinement from 2024-01-01 reached 90 days on {day(89)}, and has"
+        f" 75090 in all. Withdrawals are free {', and '.join(periods)}."
+        f" Charges: {half} waived, {half} due, $0.00 pending."
+    ), entry[:200] + entry[-200:]
+    for answer, number in zip(answers, days, strict=True):
+        if number % 112 <= 93:
+            ruling = "waived for the confinement from 2024-01-01"
+        else:
+            ruling = f"due. The last free day was {day(number // 112 * 112 + 93)}"
+        assert answer == f"  The charge of $100,000,000.00 on {day(number)} is {ruling}.", answer
+
+
 with tempfile.TemporaryDirectory() as top:
     built = pathlib.Path(top, "register")
     subprocess.run(["stet", "build", "demo/main.stet", "-o", built], check=True)
@@ -89,6 +124,7 @@ with tempfile.TemporaryDirectory() as top:
         a_file_larger_than_memory_holds_up_no_claim,
         a_large_folder_is_decided_in_order,
         a_long_record_counts_no_gap,
+        a_long_record_answers_every_withdrawal,
     ]:
         claims = pathlib.Path(top, check.__name__)
         claims.mkdir()
