@@ -7,7 +7,7 @@ pub data Span { from: DayNumber, through: DayNumber } where from <= through
 
 // Returns the same days, earliest first, with the spans that overlap or touch made into one.
 pub fn joined(take spans: List<Span>) -> List<Span> {
-  spans.sort_by(span => span.from)
+  spans.sort_by_int(span => span.from)
   var current = spans.first() else return []
   var finished = List<Span>()
   for span in spans {
