@@ -1,6 +1,6 @@
 // Says of each withdrawal whether its charge is waived, due or pending, and adds up the charges.
 
-import time { Date }
+import time { Date, epoch_day }
 import ./free_days { FreeDays, Ground }
 import ./record { Withdrawal }
 
@@ -20,8 +20,15 @@ pub data Totals {
 
 // Returns an answer for each withdrawal, in order of date and then of charge.
 pub fn answer_all(withdrawals: [Withdrawal], free: FreeDays, as_of: Date) -> List<Answer> {
-  in_order = withdrawals.sorted_by(each => (each.date.day_number(), each.charge_cents))
-  in_order.map(withdrawal => Answer { withdrawal, ruling: rule_on(withdrawal.date, free, as_of) })
+  in_order(withdrawals)
+    .map(each => Answer { withdrawal: each, ruling: rule_on(each.date, free, as_of) })
+}
+
+fn in_order(withdrawals: [Withdrawal]) -> List<Withdrawal> {
+  claim is_permutation(result, withdrawals)
+  claim result.sorted((a, b) => comes_before(a, b))
+
+  withdrawals.sorted_by(each => (each.date.day_number(), each.charge_cents))
 }
 
 fn rule_on(date: Date, free: FreeDays, as_of: Date) -> Ruling {
@@ -66,4 +73,18 @@ pub Totals is Shown {
 
 fn dollars(cents: TotalCents) -> Text {
   "${(cents / 100).text().with_commas()}.{Int(cents % 100).zero_pad(2)}"
+}
+
+// The rules, for claims.
+
+pub proof fn order_is_ignored(a: [Withdrawal], b: [Withdrawal], free: FreeDays, as_of: Date) {
+  require is_permutation(a, b)
+
+  claim answer_all(a, free, as_of) == answer_all(b, free, as_of)
+
+  permutation_sorted(in_order(a), in_order(b), (x, y) => comes_before(x, y))
+}
+
+spec fn comes_before(a: Withdrawal, b: Withdrawal) -> Bool {
+  epoch_day(a.date) < epoch_day(b.date) or a.date == b.date and a.charge_cents < b.charge_cents
 }

@@ -25,7 +25,13 @@ pub fn is_within_six_months(discharged: Date, admitted: Date) -> Bool {
 }
 
 // If that month is too short for the day, the twelve months end on its last day.
-pub fn twelve_months_after(diagnosed: Date) -> Date { diagnosed.plus_months(12) else last_date }
+pub fn twelve_months_after(diagnosed: Date) -> Date {
+  claim every date: Date {
+    (time.epoch_day(date) <= time.epoch_day(result)) == within_twelve_months(diagnosed, date)
+  }
+
+  diagnosed.plus_months(12) else last_date
+}
 
 // The same rules for claims, written from the dates' parts and not by calendar arithmetic.
 
@@ -39,6 +45,11 @@ pub spec fn past_first_year(issued: Date, date: Date) -> Bool {
 pub spec fn within_six_months(discharged: Date, admitted: Date) -> Bool {
   months = (admitted.year - discharged.year) * 12 + admitted.month - discharged.month
   months < 6 or months == 6 and admitted.day <= discharged.day
+}
+
+pub spec fn within_twelve_months(diagnosed: Date, date: Date) -> Bool {
+  months = (date.year - diagnosed.year) * 12 + date.month - diagnosed.month
+  months < 12 or months == 12 and date.day <= diagnosed.day
 }
 
 // Nobody gets out of the first year early, or is kept in it for more than a leap year.

@@ -152,11 +152,26 @@ pub fn decide(record: Record, as_of: Date) -> Decision {
   }
 }
 
-fn free_days_of(record: Record, as_of: Date, periods: [Period], found: [Confinement]) -> FreeDays {
-  qualifying = found.filter(each => judge_confinement(record.issued, each).qualifies())
-  illness = record.certification.map(each => judge_illness(record.issued, each, as_of))
-  diagnosed = if illness is some(:illness_qualifies(date, _)) { some(date) } else { none }
-  FreeDays.new(periods, qualifying, diagnosed)
+pub fn free_days_of(
+  record: Record,
+  as_of: Date,
+  periods: [Period],
+  found: [Confinement],
+) -> FreeDays {
+  FreeDays.new(periods, qualifying(record.issued, found), qualifying_diagnosis(record, as_of))
+}
+
+fn qualifying(issued: Date, found: [Confinement]) -> List<Confinement> {
+  found.filter(each => judge_confinement(issued, each).qualifies())
+}
+
+pub fn qualifying_diagnosis(record: Record, as_of: Date) -> Date? {
+  claim (result is not none) == is_terminally_ill(record, as_of)
+  claim if result is some(date) { record.certification?.diagnosed == date }
+
+  certification = try record.certification
+  if not judge_illness(record.issued, certification, as_of).qualifies() { return none }
+  certification.diagnosed
 }
 
 fn judge_confinement(issued: Date, found: Confinement) -> Finding {

@@ -1,9 +1,11 @@
 // Works out the days on which a withdrawal is free of the charge.
 
+part proofs/free_days
+
 import time { Date }
 import ./confinement { Confinement, Period }
 import ./dates { last_date, twelve_months_after }
-import ./spans { Span, joined, latest_day_by }
+import ./spans { Span, covers, is_joined, joined, latest_day_by }
 
 const free_days_after_discharge = 90
 
@@ -27,6 +29,7 @@ pub type FreeDays {
   confined: List<Span>,
   all: List<Span>,
 }
+  claim is_joined(@confined) and is_joined(@all)
 
 // Takes all of the owner's periods, but only the confinements and the diagnosis that qualify.
 pub fn FreeDays.new(
@@ -88,6 +91,8 @@ fn freed_by_illness(diagnosed: Date) -> Span {
 }
 
 fn has_day(spans: [Span], date: Date) -> Bool {
+  proved require is_joined(spans)
+
   latest_day_by(spans, date.day_number()) == date.day_number()
 }
 

@@ -3,20 +3,16 @@
 must be proved
 
 import time { Date, epoch_day }
+import ./answers
 import ./confinement { confinements, days_in_facility, includes, is_in_facility }
 import ./dates
 import ./decision { Finding, decide }
-import ./record { Record, Stay, is_elapsed_part }
+import ./record { Record, Stay, covers, is_elapsed_part }
 
 // The harms that must never happen, in plain days and in terms of the record as it was written.
 
 spec fn days_after_issue(record: Record, date: Date) -> Int {
   epoch_day(date) - epoch_day(record.issued)
-}
-
-spec fn covers(stay: Stay, day: Int) -> Bool {
-  epoch_day(stay.admitted) <= day
-    and (stay.discharged is not some(discharged) or day < epoch_day(discharged))
 }
 
 // Nobody is waived for confinement without 90 different days in a facility, all of them already
@@ -167,18 +163,26 @@ proof fn begins_with_a_stay(record: Record, as_of: Date, began: Date) {
   claim any stay in record.stays { stay.admitted == began }
 }
 
-// The whole decision, with its findings, depends only on which stays a record lists. Their order
-// makes no difference, and nor does listing one twice.
+// The whole decision, with its findings, periods, answers and totals, depends only on which stays
+// and withdrawals a record lists. Their order makes no difference, and nor does listing a stay
+// twice.
 pub proof fn order_of_stays_is_ignored(a: Record, b: Record, as_of: Date) {
   require a.issued == b.issued, a.certification == b.certification
   require every stay in a.stays { b.stays.has(stay) }
   require every stay in b.stays { a.stays.has(stay) }
+  require is_permutation(a.withdrawals, b.withdrawals)
 
   claim decide(a, as_of) == decide(b, as_of)
 
   confinement.order_is_ignored(a.periods(as_of), b.periods(as_of))
 
   prove a.next_admission(as_of) == b.next_admission(as_of)
+  prove a.is_still_in(as_of) == b.is_still_in(as_of)
+
+  found = confinements(a.periods(as_of))
+  decision.free_days_are_shared(a, b, as_of, a.periods(as_of), b.periods(as_of), found)
+  free = decision.free_days_of(a, as_of, a.periods(as_of), found)
+  answers.order_is_ignored(a.withdrawals, b.withdrawals, free, as_of)
 }
 
 // Whether a record is refused doesn't depend on the order of its stays either. If they make a

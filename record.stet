@@ -90,6 +90,8 @@ internal fn Record.next_admission(self, as_of: Date) -> Date? {
 
 // Whether the owner is in a facility on this date, and isn't discharged until a later one.
 internal fn Record.is_still_in(self, as_of: Date) -> Bool {
+  claim result == any stay in @stays { covers(stay, epoch_day(as_of)) }
+
   @stays.any(stay => stay.admitted <= as_of and (stay.discharged is not some(date) or as_of < date))
 }
 
@@ -109,6 +111,12 @@ pub spec fn is_written_as(record: Record, contents: [u8]) -> Bool {
 pub spec fn is_elapsed_part(period: Period, stay: Stay, as_of: Date) -> Bool {
   period.admitted == stay.admitted
     and epoch_day(period.discharged) == min(epoch_day(stay.discharged else as_of), epoch_day(as_of))
+}
+
+// The owner is in this facility on the day, which isn't the day of its discharge.
+pub spec fn covers(stay: Stay, day: Int) -> Bool {
+  epoch_day(stay.admitted) <= day
+    and (stay.discharged is not some(discharged) or day < epoch_day(discharged))
 }
 
 // Some stay has no discharge, although another was admitted or discharged on a later day than its
@@ -151,4 +159,25 @@ pub proof fn believable_stays_are_accepted(admitted: Date, discharged: Date?) {
   require is_believable(admitted, discharged)
 
   claim Stay { admitted, discharged }.discharged == discharged
+}
+
+// No withdrawal comes before its contract, and each has a charge that the format allows.
+pub proof fn every_withdrawal_is_believable(record: Record) {
+  claim every withdrawal in record.withdrawals {
+    epoch_day(record.issued) <= epoch_day(withdrawal.date)
+      and 0 <= withdrawal.charge_cents <= 10_000_000_000
+  }
+}
+
+// And nothing else about its withdrawals keeps a record from being made.
+pub proof fn other_withdrawals_are_accepted(record: Record, withdrawals: List<Withdrawal>) {
+  require every withdrawal in withdrawals { epoch_day(record.issued) <= epoch_day(withdrawal.date) }
+
+  claim Record { ..record, withdrawals }.withdrawals == withdrawals
+}
+
+pub proof fn other_charges_are_accepted(date: Date, charge_cents: Int) {
+  require 0 <= charge_cents <= 10_000_000_000
+
+  claim Withdrawal { date, charge_cents }.charge_cents == charge_cents
 }

@@ -78,3 +78,25 @@ proof fn each_confinement_is_reported(
     every i in 0..j { epoch_day(found[i].began) < epoch_day(found[j].began) }
   }
 }
+
+pub proof fn free_days_are_shared(
+  a: Record,
+  b: Record,
+  as_of: Date,
+  of_a: [Period],
+  of_b: [Period],
+  found: [Confinement],
+) {
+  require a.issued == b.issued, a.certification == b.certification
+  require every period in of_a { of_b.has(period) }
+  require every period in of_b { of_a.has(period) }
+
+  claim free_days_of(a, as_of, of_a, found) == free_days_of(b, as_of, of_b, found)
+
+  free_days.order_is_ignored(
+    of_a,
+    of_b,
+    qualifying(a.issued, found),
+    qualifying_diagnosis(a, as_of),
+  )
+}
