@@ -9,7 +9,7 @@ import ./confinement {
   is_confinement, is_ninetieth_day, is_unbroken, required_days,
 }
 import ./dates { is_after_first_year, past_first_year }
-import ./free_days { FreeDays, FreePeriod }
+import ./free_days { FreeDays, FreePeriod, History }
 import ./record { Certification, Record }
 
 const max_life_expectancy_months = 12
@@ -92,6 +92,11 @@ fn Decision.reasons(self) -> Text {
 
 pub fn decide(record: Record, as_of: Date) -> Decision {
   spec periods = record.periods(as_of)
+  spec history = History {
+    issued: record.issued,
+    periods,
+    diagnosed: qualifying_diagnosis(record, as_of),
+  }
 
   claim result.is_waived
     == (was_confined_long_enough(record.issued, periods) or is_terminally_ill(record, as_of))
@@ -115,6 +120,8 @@ pub fn decide(record: Record, as_of: Date) -> Decision {
 
   // They come in order, and so nothing has two.
   claim is_in_order(result.findings)
+
+  claim history.has_periods(result.free_periods, as_of, record.is_still_in(as_of))
 
   // No record can keep the claims after it from being decided.
   claim never panics
@@ -142,6 +149,8 @@ pub fn decide(record: Record, as_of: Date) -> Decision {
   }
 
   free = free_days_of(record, as_of, elapsed, found)
+  proof free_days_are_right(record, as_of, elapsed, found)
+  proof free_days.periods_are_right(free, history, as_of, record.is_still_in(as_of))
   answered = answer_all(record.withdrawals, free, as_of)
   Decision {
     is_waived: findings.any(finding => finding.qualifies()),

@@ -2,9 +2,11 @@
 
 part proofs/free_days
 
-import time { Date }
-import ./confinement { Confinement, Period }
-import ./dates { last_date, twelve_months_after }
+import time { Date, DayNumber, epoch_day }
+import ./confinement {
+  Confinement, Period, begins_on, days_in_facility, includes, is_confinement, is_unbroken,
+}
+import ./dates { last_date, past_first_year, twelve_months_after }
 import ./spans { Span, covers, is_joined, joined, latest_day_by }
 
 const free_days_after_discharge = 90
@@ -93,10 +95,97 @@ fn freed_by_illness(diagnosed: Date) -> Span {
 fn has_day(spans: [Span], date: Date) -> Bool {
   proved require is_joined(spans)
 
+  claim result == covers(spans, epoch_day(date))
+
   latest_day_by(spans, date.day_number()) == date.day_number()
 }
 
 // The last of the confinements that had begun by `date`. They have to be in order.
 fn latest_begun(found: [Confinement], date: Date) -> Confinement? {
+  claim if result is some(whole) {
+    found.has(whole) and epoch_day(whole.began) <= epoch_day(date)
+  }
+
+  claim if are_apart(found) {
+    every each in found {
+      if epoch_day(each.began) <= epoch_day(date) {
+        result is some(whole) and epoch_day(each.began) <= epoch_day(whole.began)
+      }
+    }
+  }
+
   found[..found.partition_point(each => each.began <= date)].last()
+}
+
+// The rules, for claims. They look at one day at a time.
+
+// What had happened by the date of a decision. `diagnosed` is none unless the illness qualifies.
+pub spec data History { issued: Date, periods: [Period], diagnosed: Date? }
+
+// The confinement from `began` qualified, and had 90 days before this one. On this day the owner
+// was in one of its stays, or at most 90 days out of one.
+pub spec fn History.confinement_frees(self, began: Date, day: Int) -> Bool {
+  past_first_year(@issued, began)
+    and begins_on(@periods, began)
+    and days_in_facility(@periods, epoch_day(began), day) >= 90
+    and any period in @periods {
+      epoch_day(began) <= epoch_day(period.admitted) <= day <= epoch_day(period.discharged) + 90
+        and is_unbroken(@periods, began, period.admitted)
+    }
+}
+
+pub spec fn History.is_free_for_confinement(self, day: Int) -> Bool {
+  any first in @periods { @confinement_frees(first.admitted, day) }
+}
+
+pub spec fn History.is_free_for_illness(self, day: Int) -> Bool {
+  @diagnosed is some(date) and epoch_day(date) <= day <= epoch_day(twelve_months_after(date))
+}
+
+pub spec fn History.is_free(self, day: Int) -> Bool {
+  @is_free_for_confinement(day) or @is_free_for_illness(day)
+}
+
+pub spec fn History.is_ground_on(self, day: Int, ground: Ground) -> Bool {
+  match ground {
+    :confinement(began) => @confinement_frees(began, day)
+    :illness(diagnosed) =>
+      @diagnosed == diagnosed and @is_free_for_illness(day) and not @is_free_for_confinement(day)
+  }
+}
+
+// `last` is the latest free day that isn't after `date`, or none if there's no such day.
+pub spec fn History.is_latest_free_day(self, last: Date?, date: Date) -> Bool {
+  (if last is some(found) {
+    epoch_day(found) <= epoch_day(date) and @is_free(epoch_day(found))
+  })
+    and every day: DayNumber {
+      if day <= epoch_day(date) and @is_free(day) {
+        last is some(found) and day <= epoch_day(found)
+      }
+    }
+}
+
+pub spec fn FreePeriod.has(self, day: Int) -> Bool {
+  epoch_day(@from) <= day and (@through is not some(last) or day <= epoch_day(last))
+}
+
+// The periods are in order, each has a day, and no two overlap or touch. They have just the free
+// days, except that the last has no end if the owner is still in a confinement that qualifies.
+pub spec fn History.has_periods(
+  self,
+  listed: [FreePeriod],
+  as_of: Date,
+  is_in_facility: Bool,
+) -> Bool {
+  is_open = is_in_facility and @is_free_for_confinement(epoch_day(as_of))
+  (every period in listed { period.has(epoch_day(period.from)) })
+    and (every i in 1..listed.size {
+      listed[i - 1].through is some(last) and epoch_day(last) + 1 < epoch_day(listed[i].from)
+    })
+    and is_open == (any period in listed { period.through is none })
+    and every day: DayNumber {
+      (any period in listed { period.has(day) })
+        == (@is_free(day) or is_open and day > epoch_day(as_of))
+    }
 }

@@ -100,3 +100,69 @@ pub proof fn free_days_are_shared(
     qualifying_diagnosis(a, as_of),
   )
 }
+
+proof fn free_days_are_right(record: Record, as_of: Date, periods: [Period], found: [Confinement]) {
+  require every each in found { is_confinement(periods, each) }
+  require every period in periods {
+    any each in found { includes(each, period) }
+  }
+
+  require every i in 1..found.size { epoch_day(found[i - 1].ended) < epoch_day(found[i].began) }
+
+  spec history = History {
+    issued: record.issued,
+    periods,
+    diagnosed: qualifying_diagnosis(record, as_of),
+  }
+
+  claim free_days_of(record, as_of, periods, found).is_right_for(history)
+
+  chosen = qualifying(record.issued, found)
+  prove free_days.are_apart(found)
+  prove free_days.are_apart(chosen)
+  prove every began: Date {
+    every day: time.DayNumber {
+      if history.confinement_frees(began, day) {
+        any whole in chosen { whole.began == began }
+      }
+    }
+  } by {
+    a_confinement_that_frees_qualifies(history, found, began, day)
+  }
+
+  free_days.new_is_right(history, periods, chosen)
+}
+
+proof fn a_confinement_that_frees_qualifies(
+  history: History,
+  found: [Confinement],
+  began: Date,
+  day: Int,
+) {
+  require every each in found { is_confinement(history.periods, each) }
+  require every period in history.periods {
+    any each in found { includes(each, period) }
+  }
+
+  claim if history.confinement_frees(began, day) {
+    any whole in qualifying(history.issued, found) { whole.began == began }
+  }
+
+  if history.confinement_frees(began, day)
+      and history.periods.first_where(each => each.admitted == began) is some(first)
+      and found.first_where(each => includes(each, first)) is some(whole) {
+    begins_its_confinement(history.periods, whole, first)
+    free_days.a_free_day_has_a_stay(history, whole, day)
+    prove qualifying(history.issued, found).has(whole)
+  }
+}
+
+proof fn begins_its_confinement(periods: [Period], whole: Confinement, first: Period) {
+  require is_confinement(periods, whole), periods.has(first), includes(whole, first)
+  require not is_bridged(periods, first.admitted)
+
+  claim whole.began == first.admitted
+
+  time.epoch_day_round_trip(whole.began)
+  time.epoch_day_round_trip(first.admitted)
+}

@@ -19,3 +19,230 @@ pub proof fn order_is_ignored(
   prove every span in of_b { of_a.has(span) }
   spans.same_days_same_spans(joined(of_a), joined(of_b))
 }
+
+pub spec fn are_apart(found: [Confinement]) -> Bool {
+  every j in 0..found.size {
+    every i in 0..j { epoch_day(found[i].ended) < epoch_day(found[j].began) }
+  }
+}
+
+// These are all the confinements that qualify, in order.
+pub spec fn History.has_qualifying(self, qualifying: [Confinement]) -> Bool {
+  are_apart(qualifying)
+    and (every whole in qualifying {
+      is_confinement(@periods, whole) and past_first_year(@issued, whole.began)
+    })
+    and every began: Date {
+      every day: DayNumber {
+        if @confinement_frees(began, day) {
+          any whole in qualifying { whole.began == began }
+        }
+      }
+    }
+}
+
+pub spec fn FreeDays.is_right_for(self, history: History) -> Bool {
+  history.has_qualifying(@qualifying)
+    and @diagnosed == history.diagnosed
+    and (every day: DayNumber {
+      covers(@confined, day) == history.is_free_for_confinement(day)
+    })
+    and every day: DayNumber { covers(@all, day) == history.is_free(day) }
+}
+
+// `confinement_frees`, in terms of a confinement that has been worked out.
+spec fn stay_frees(whole: Confinement, period: Period, day: Int) -> Bool {
+  includes(whole, period)
+    and whole.ninetieth_day is some(ninetieth)
+    and epoch_day(ninetieth) < day
+    and epoch_day(period.admitted) <= day <= epoch_day(period.discharged) + 90
+}
+
+proof fn a_stay_frees_its_days(history: History, whole: Confinement, period: Period, day: Int) {
+  require is_confinement(history.periods, whole), past_first_year(history.issued, whole.began)
+  require history.periods.has(period), stay_frees(whole, period, day)
+
+  claim history.confinement_frees(whole.began, day)
+
+  if whole.ninetieth_day is some(ninetieth) {
+    ninety_days_precede(history.periods, whole.began, ninetieth, day)
+  }
+}
+
+proof fn ninety_days_precede(periods: [Period], began: Date, ninetieth: Date, day: Int) {
+  require confinement.is_ninetieth_day(periods, began, ninetieth)
+
+  claim (days_in_facility(periods, epoch_day(began), day) >= 90) == (epoch_day(ninetieth) < day)
+
+  if epoch_day(ninetieth) < day {
+    confinement.days_add_up(periods, epoch_day(began), epoch_day(ninetieth), day)
+    confinement.days_add_up(periods, epoch_day(ninetieth), epoch_day(ninetieth) + 1, day)
+    prove days_in_facility(periods, epoch_day(ninetieth), epoch_day(ninetieth) + 1) == 1
+  } else if epoch_day(began) <= day {
+    confinement.days_add_up(periods, epoch_day(began), day, epoch_day(ninetieth))
+  }
+}
+
+// Nobody is admitted between a confinement's end and the last of its free days.
+pub proof fn free_days_end_first(periods: [Period], whole: Confinement, later: Period) {
+  require is_confinement(periods, whole), periods.has(later)
+
+  claim epoch_day(later.discharged) <= epoch_day(whole.ended)
+    or epoch_day(whole.ended) + 181 < epoch_day(later.admitted)
+
+  dates.six_months_last_half_a_year(whole.ended, later.admitted)
+}
+
+pub proof fn a_free_day_has_a_stay(history: History, whole: Confinement, day: Int) {
+  require is_confinement(history.periods, whole), history.confinement_frees(whole.began, day)
+
+  claim whole.days >= 90 and day <= epoch_day(whole.ended) + 90
+  claim any period in history.periods {
+    stay_frees(whole, period, day)
+      and whole.ninetieth_day is some(ninetieth)
+      and epoch_day(ninetieth) < epoch_day(period.discharged)
+  }
+
+  periods = history.periods
+  began = epoch_day(whole.began)
+  ended = epoch_day(whole.ended)
+  if periods.first_where(
+    each => began <= epoch_day(each.admitted) <= day <= epoch_day(each.discharged) + 90
+      and is_unbroken(periods, whole.began, each.admitted)
+  ) is some(period) {
+    confinement.nothing_bridges_past(periods, whole, period, period.admitted)
+    if day <= ended {
+      confinement.days_add_up(periods, began, day, ended)
+    } else {
+      prove every later in periods {
+        epoch_day(later.discharged) <= ended or day < epoch_day(later.admitted)
+      } by {
+        free_days_end_first(periods, whole, later)
+      }
+
+      prove every each in ended..day { not confinement.is_in_facility(periods, each) }
+      prove days_in_facility(periods, ended, day) == 0
+      confinement.days_add_up(periods, began, ended, day)
+    }
+
+    prove whole.days >= 90
+    if whole.ninetieth_day is some(ninetieth) {
+      ninety_days_precede(periods, whole.began, ninetieth, day)
+      prove stay_frees(whole, period, day)
+
+      // If this stay ended by the ninetieth day, the one that has that day will do.
+      if periods.first_where(
+        each => epoch_day(each.admitted) <= epoch_day(ninetieth) < epoch_day(each.discharged)
+      ) is some(longer) {
+        ninety_days_precede(periods, whole.began, ninetieth, ended)
+        free_days_end_first(periods, whole, longer)
+        prove includes(whole, longer)
+        prove if epoch_day(period.discharged) <= epoch_day(ninetieth) {
+          stay_frees(whole, longer, day)
+        }
+      }
+    }
+  }
+}
+
+proof fn confined_days_are_right(history: History, qualifying: [Confinement], day: DayNumber) {
+  require history.has_qualifying(qualifying)
+
+  claim (any period in history.periods {
+    freed_by_stay(period, qualifying) is some(span) and span.has(day)
+  }) == history.is_free_for_confinement(day)
+
+  periods = history.periods
+  prove every period in periods {
+    if freed_by_stay(period, qualifying) is some(span) and span.has(day) {
+      history.is_free_for_confinement(day)
+    }
+  } by {
+    if latest_begun(qualifying, period.admitted) is some(whole) {
+      a_stay_frees_its_days(history, whole, period, day)
+    }
+  }
+
+  if periods.first_where(each => history.confinement_frees(each.admitted, day)) is some(first)
+      and qualifying.first_where(each => each.began == first.admitted) is some(whole) {
+    a_free_day_has_a_stay(history, whole, day)
+    prove every period in periods {
+      if includes(whole, period) { latest_begun(qualifying, period.admitted) == whole }
+    }
+  }
+}
+
+pub proof fn new_is_right(history: History, periods: [Period], qualifying: List<Confinement>) {
+  require history.periods == periods, history.has_qualifying(qualifying)
+
+  claim FreeDays.new(periods, qualifying, history.diagnosed).is_right_for(history)
+
+  freed = periods.filter_map(period => freed_by_stay(period, qualifying))
+  prove every day: DayNumber { covers(freed, day) == history.is_free_for_confinement(day) } by {
+    confined_days_are_right(history, qualifying, day)
+  }
+}
+
+pub proof fn ground_is_right(free: FreeDays, history: History, date: Date) {
+  require free.is_right_for(history)
+
+  claim match free.ground_on(date) {
+    some(ground) => history.is_ground_on(epoch_day(date), ground)
+    none => not history.is_free(epoch_day(date))
+  }
+
+  day = date.day_number()
+  if history.periods.first_where(each => history.confinement_frees(each.admitted, day))
+        is some(first)
+      and free.qualifying.first_where(each => each.began == first.admitted) is some(whole) {
+    a_free_day_has_a_stay(history, whole, day)
+    if latest_begun(free.qualifying, date) is some(latest)
+        and history.periods.first_where(each => each.admitted == latest.began) is some(later) {
+      free_days_end_first(history.periods, whole, later)
+      prove latest.began == whole.began
+    }
+  }
+}
+
+pub proof fn latest_is_right(free: FreeDays, history: History, date: Date) {
+  require free.is_right_for(history)
+
+  claim history.is_latest_free_day(free.latest_by(date), date)
+}
+
+// Nothing in the history began after this date.
+pub spec fn History.stops_at(self, as_of: Date) -> Bool {
+  (every period in @periods { epoch_day(period.discharged) <= epoch_day(as_of) })
+    and (@diagnosed is not some(date) or epoch_day(date) <= epoch_day(as_of))
+}
+
+// So the days that are free after it run on from it, with no break.
+proof fn no_free_day_begins_later(history: History, as_of: Date, day: Int) {
+  require history.stops_at(as_of), epoch_day(as_of) < day, history.is_free(day)
+
+  claim history.is_free(day - 1)
+
+  periods = history.periods
+  if periods.first_where(each => history.confinement_frees(each.admitted, day)) is some(first) {
+    prove days_in_facility(periods, day - 1, day) == 0
+    confinement.days_add_up(periods, epoch_day(first.admitted), day - 1, day)
+    prove history.confinement_frees(first.admitted, day - 1)
+  }
+}
+
+pub proof fn periods_are_right(
+  free: FreeDays,
+  history: History,
+  as_of: Date,
+  is_in_facility: Bool,
+) {
+  require free.is_right_for(history), history.stops_at(as_of)
+
+  claim history.has_periods(free.periods(as_of, is_in_facility), as_of, is_in_facility)
+
+  prove every span in free.all { span.from <= epoch_day(as_of) } by {
+    spans.has_no_neighbor(free.all, span)
+    prove covers(free.all, span.from)
+    if epoch_day(as_of) < span.from { no_free_day_begins_later(history, as_of, span.from) }
+  }
+}

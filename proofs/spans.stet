@@ -29,7 +29,7 @@ proof fn span_is_shared(a: [Span], b: [Span], span: Span) {
   }
 }
 
-proof fn has_no_neighbor(spans: [Span], span: Span) {
+pub proof fn has_no_neighbor(spans: [Span], span: Span) {
   require is_joined(spans), spans.has(span)
 
   claim not covers(spans, span.from - 1) and not covers(spans, span.through + 1)
