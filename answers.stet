@@ -1,7 +1,9 @@
 // Says of each withdrawal whether its charge is waived, due or pending, and adds up the charges.
 
+part proofs/answers
+
 import time { Date, epoch_day }
-import ./free_days { FreeDays, Ground }
+import ./free_days { FreeDays, Ground, History }
 import ./record { Withdrawal }
 
 pub data Answer { withdrawal: Withdrawal, ruling: Ruling }
@@ -20,6 +22,8 @@ pub data Totals {
 
 // Returns an answer for each withdrawal, in order of date and then of charge.
 pub fn answer_all(withdrawals: [Withdrawal], free: FreeDays, as_of: Date) -> List<Answer> {
+  claim answers_each(result, withdrawals)
+
   in_order(withdrawals)
     .map(each => Answer { withdrawal: each, ruling: rule_on(each.date, free, as_of) })
 }
@@ -38,6 +42,10 @@ fn rule_on(date: Date, free: FreeDays, as_of: Date) -> Ruling {
 }
 
 pub fn add_up(answers: [Answer]) -> Totals {
+  claim are_totals_of(result, answers)
+  claim result.waived_cents + result.due_cents + result.pending_cents
+    == answers.sum(each => charge_of(each))
+
   var totals = Totals {}
   for answer in answers {
     cents = answer.withdrawal.charge_cents
@@ -77,14 +85,35 @@ fn dollars(cents: TotalCents) -> Text {
 
 // The rules, for claims.
 
-pub proof fn order_is_ignored(a: [Withdrawal], b: [Withdrawal], free: FreeDays, as_of: Date) {
-  require is_permutation(a, b)
-
-  claim answer_all(a, free, as_of) == answer_all(b, free, as_of)
-
-  permutation_sorted(in_order(a), in_order(b), (x, y) => comes_before(x, y))
+pub spec fn is_right_answer(answer: Answer, history: History, as_of: Date) -> Bool {
+  date = answer.withdrawal.date
+  day = epoch_day(date)
+  match answer.ruling {
+    :pending => day > epoch_day(as_of)
+    :waived(ground) => day <= epoch_day(as_of) and history.is_ground_on(day, ground)
+    :due(last_free_day) => day <= epoch_day(as_of)
+      and not history.is_free(day)
+      and history.is_latest_free_day(last_free_day, date)
+  }
 }
 
-spec fn comes_before(a: Withdrawal, b: Withdrawal) -> Bool {
+// Each withdrawal has one answer, and they're in order.
+pub spec fn answers_each(answers: [Answer], withdrawals: [Withdrawal]) -> Bool {
+  answered = answers.map(answer => answer.withdrawal)
+  is_permutation(answered, withdrawals) and answered.sorted((a, b) => comes_before(a, b))
+}
+
+pub spec fn are_totals_of(totals: Totals, answers: [Answer]) -> Bool {
+  totals.waived_cents
+      == answers.sum(each => if each.ruling is :waived(_) { charge_of(each) } else { 0 })
+    and totals.due_cents
+      == answers.sum(each => if each.ruling is :due(_) { charge_of(each) } else { 0 })
+    and totals.pending_cents
+      == answers.sum(each => if each.ruling is :pending { charge_of(each) } else { 0 })
+}
+
+spec fn charge_of(answer: Answer) -> Int { answer.withdrawal.charge_cents }
+
+pub spec fn comes_before(a: Withdrawal, b: Withdrawal) -> Bool {
   epoch_day(a.date) < epoch_day(b.date) or a.date == b.date and a.charge_cents < b.charge_cents
 }

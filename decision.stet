@@ -3,7 +3,9 @@
 part proofs/decision
 
 import time { Date, epoch_day }
-import ./answers { Answer, Totals, add_up, answer_all }
+import ./answers {
+  Answer, Totals, add_up, answer_all, answers_each, are_totals_of, is_right_answer,
+}
 import ./confinement {
   Confinement, Period, confinements, begins_on, days_in_facility, ends_on, includes, is_bridged,
   is_confinement, is_ninetieth_day, is_unbroken, required_days,
@@ -122,6 +124,9 @@ pub fn decide(record: Record, as_of: Date) -> Decision {
   claim is_in_order(result.findings)
 
   claim history.has_periods(result.free_periods, as_of, record.is_still_in(as_of))
+  claim answers_each(result.answers, record.withdrawals)
+  claim every answer in result.answers { is_right_answer(answer, history, as_of) }
+  claim are_totals_of(result.totals, result.answers)
 
   // No record can keep the claims after it from being decided.
   claim never panics
@@ -151,6 +156,7 @@ pub fn decide(record: Record, as_of: Date) -> Decision {
   free = free_days_of(record, as_of, elapsed, found)
   proof free_days_are_right(record, as_of, elapsed, found)
   proof free_days.periods_are_right(free, history, as_of, record.is_still_in(as_of))
+  proof answers.answers_are_right(record.withdrawals, free, history, as_of)
   answered = answer_all(record.withdrawals, free, as_of)
   Decision {
     is_waived: findings.any(finding => finding.qualifies()),

@@ -192,3 +192,14 @@ pub proof fn no_order_of_stays_is_refused(record: Record, stays: List<Stay>) {
 
   claim Record { ..record, stays }.stays == stays
 }
+
+// No cent is lost or made up.
+pub proof fn totals_add_up(record: Record, as_of: Date) {
+  spec totals = decide(record, as_of).totals
+
+  claim totals.waived_cents + totals.due_cents + totals.pending_cents
+    == record.withdrawals.sum(withdrawal => withdrawal.charge_cents)
+
+  answered = decide(record, as_of).answers.map(answer => answer.withdrawal)
+  permutation_sum(answered, record.withdrawals, withdrawal => withdrawal.charge_cents)
+}
