@@ -6,7 +6,8 @@ import time { Date, epoch_day }
 import ./answers
 import ./confinement { confinements, days_in_facility, includes, is_in_facility }
 import ./dates
-import ./decision { Finding, decide }
+import ./decision { Finding, decide, qualifying_diagnosis }
+import ./free_days { History }
 import ./record { Record, Stay, covers, is_elapsed_part }
 
 // The harms that must never happen, in plain days and in terms of the record as it was written.
@@ -202,4 +203,44 @@ pub proof fn totals_add_up(record: Record, as_of: Date) {
 
   answered = decide(record, as_of).answers.map(answer => answer.withdrawal)
   permutation_sum(answered, record.withdrawals, withdrawal => withdrawal.charge_cents)
+}
+
+// Deciding on a later date never changes an answer that was waived or due, or the reason it gives.
+pub proof fn a_settled_answer_never_changes(record: Record, as_of: Date, later: Date) {
+  require epoch_day(as_of) <= epoch_day(later)
+
+  spec first = decide(record, as_of).answers
+  spec second = decide(record, later).answers
+
+  claim first.size == second.size and every i in 0..first.size {
+    if first[i].ruling is not :pending { first[i] == second[i] }
+  }
+
+  a = History {
+    issued: record.issued,
+    periods: record.periods(as_of),
+    diagnosed: qualifying_diagnosis(record, as_of),
+  }
+
+  b = History {
+    issued: record.issued,
+    periods: record.periods(later),
+    diagnosed: qualifying_diagnosis(record, later),
+  }
+
+  the_past_is_kept(record, as_of, later)
+  free_days.histories_agree(a, b, epoch_day(as_of))
+  answers.withdrawals_line_up(first, second, record.withdrawals)
+  prove every i in 0..first.size {
+    if first[i].ruling is not :pending { first[i] == second[i] }
+  } by {
+    answers.settled_answers_agree(first[i], second[i], a, b, as_of, later)
+  }
+}
+
+proof fn the_past_is_kept(record: Record, as_of: Date, later: Date) {
+  require epoch_day(as_of) <= epoch_day(later)
+
+  claim free_days.is_kept(record.periods(as_of), record.periods(later), epoch_day(as_of))
+  claim free_days.is_kept(record.periods(later), record.periods(as_of), epoch_day(as_of))
 }

@@ -33,3 +33,42 @@ pub proof fn order_is_ignored(a: [Withdrawal], b: [Withdrawal], free: FreeDays, 
 
   permutation_sorted(in_order(a), in_order(b), (x, y) => comes_before(x, y))
 }
+
+// A withdrawal that isn't pending has only one right answer, whatever happens later.
+pub proof fn settled_answers_agree(
+  first: Answer,
+  second: Answer,
+  a: History,
+  b: History,
+  as_of: Date,
+  later: Date,
+) {
+  require first.withdrawal == second.withdrawal, first.ruling is not :pending
+  require epoch_day(as_of) <= epoch_day(later), free_days.agree_through(a, b, epoch_day(as_of))
+  require is_right_answer(first, a, as_of), is_right_answer(second, b, later)
+
+  claim first == second
+
+  day = first.withdrawal.date.day_number()
+  if first.ruling is :waived(:confinement(x)) and second.ruling is :waived(:confinement(y)) {
+    free_days.none_frees_before(b, x, y, day)
+    free_days.none_frees_before(b, y, x, day)
+    time.epoch_day_round_trip(x)
+    time.epoch_day_round_trip(y)
+  }
+
+  if first.ruling is :due(some(x)) { time.epoch_day_round_trip(x) }
+  if second.ruling is :due(some(y)) { time.epoch_day_round_trip(y) }
+}
+
+pub proof fn withdrawals_line_up(a: [Answer], b: [Answer], withdrawals: [Withdrawal]) {
+  require answers_each(a, withdrawals), answers_each(b, withdrawals)
+
+  claim a.size == b.size and every i in 0..a.size { a[i].withdrawal == b[i].withdrawal }
+
+  permutation_sorted(
+    a.map(each => each.withdrawal),
+    b.map(each => each.withdrawal),
+    (x, y) => comes_before(x, y),
+  )
+}

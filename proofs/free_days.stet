@@ -246,3 +246,103 @@ pub proof fn periods_are_right(
     if epoch_day(as_of) < span.from { no_free_day_begins_later(history, as_of, span.from) }
   }
 }
+
+// Whatever the first periods say about the days through `last`, the second say too.
+pub spec fn is_kept(a: [Period], b: [Period], last: Int) -> Bool {
+  every period in a {
+    if epoch_day(period.admitted) <= last {
+      any other in b {
+        other.admitted == period.admitted
+          and min(epoch_day(other.discharged), last) == min(epoch_day(period.discharged), last)
+      }
+    }
+  }
+}
+
+proof fn bridging_is_kept(a: [Period], b: [Period], last: Int, date: Date) {
+  require is_kept(a, b, last), epoch_day(date) <= last
+
+  claim if confinement.is_bridged(a, date) { confinement.is_bridged(b, date) }
+
+  prove every other in b {
+    if last <= epoch_day(other.discharged) { dates.within_six_months(other.discharged, date) }
+  } by {
+    dates.six_months_last_half_a_year(other.discharged, date)
+  }
+}
+
+// Only what had happened by a day decides whether it's free.
+pub proof fn freeing_is_kept(a: History, b: History, last: Int, began: Date, day: Int) {
+  require a.issued == b.issued,
+    is_kept(a.periods, b.periods, last),
+    is_kept(b.periods, a.periods, last)
+  require day <= last, a.confinement_frees(began, day)
+
+  claim b.confinement_frees(began, day)
+
+  prove every each in epoch_day(began)..day {
+    confinement.is_in_facility(a.periods, each) == confinement.is_in_facility(b.periods, each)
+  }
+
+  prove days_in_facility(a.periods, epoch_day(began), day)
+    == days_in_facility(b.periods, epoch_day(began), day)
+  prove every period in b.periods {
+    if epoch_day(period.admitted) <= last {
+      confinement.is_bridged(a.periods, period.admitted)
+        == confinement.is_bridged(b.periods, period.admitted)
+    }
+  } by {
+    bridging_is_kept(a.periods, b.periods, last, period.admitted)
+    bridging_is_kept(b.periods, a.periods, last, period.admitted)
+  }
+}
+
+// No day is free for two confinements.
+pub proof fn none_frees_before(history: History, began: Date, other: Date, day: Int) {
+  require history.confinement_frees(began, day), history.confinement_frees(other, day)
+
+  claim epoch_day(other) <= epoch_day(began)
+
+  prove every period in history.periods {
+    if day <= epoch_day(period.discharged) + 90 {
+      dates.within_six_months(period.discharged, other)
+    }
+  } by {
+    dates.six_months_last_half_a_year(period.discharged, other)
+  }
+}
+
+// The two histories give each day through `last` the same grounds.
+pub spec fn agree_through(a: History, b: History, last: Int) -> Bool {
+  every day: DayNumber {
+    if day <= last {
+      a.is_free_for_illness(day) == b.is_free_for_illness(day)
+        and (if a.is_free_for_illness(day) { a.diagnosed == b.diagnosed })
+        and a.is_free_for_confinement(day) == b.is_free_for_confinement(day)
+        and every began: Date {
+          a.confinement_frees(began, day) == b.confinement_frees(began, day)
+        }
+    }
+  }
+}
+
+pub proof fn histories_agree(a: History, b: History, last: Int) {
+  require a.issued == b.issued,
+    is_kept(a.periods, b.periods, last),
+    is_kept(b.periods, a.periods, last)
+  require a.diagnosed == b.diagnosed
+    or a.diagnosed is none and b.diagnosed is some(date) and last < epoch_day(date)
+
+  claim agree_through(a, b, last)
+
+  prove every day: DayNumber {
+    every began: Date {
+      if day <= last {
+        a.confinement_frees(began, day) == b.confinement_frees(began, day)
+      }
+    }
+  } by {
+    if a.confinement_frees(began, day) { freeing_is_kept(a, b, last, began, day) }
+    if b.confinement_frees(began, day) { freeing_is_kept(b, a, last, began, day) }
+  }
+}
