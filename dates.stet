@@ -67,3 +67,11 @@ pub proof fn six_months_last_half_a_year(discharged: Date, admitted: Date) {
   claim if days <= 181 { within_six_months(discharged, admitted) }
   claim if days > 184 { not within_six_months(discharged, admitted) }
 }
+
+// Twelve months are never shorter than 365 days, or longer than 366.
+pub proof fn twelve_months_last_a_year(diagnosed: Date, date: Date) {
+  spec days = time.epoch_day(date) - time.epoch_day(diagnosed)
+
+  claim if days <= 365 { within_twelve_months(diagnosed, date) }
+  claim if days > 366 { not within_twelve_months(diagnosed, date) }
+}

@@ -94,11 +94,7 @@ fn Decision.reasons(self) -> Text {
 
 pub fn decide(record: Record, as_of: Date) -> Decision {
   spec periods = record.periods(as_of)
-  spec history = History {
-    issued: record.issued,
-    periods,
-    diagnosed: qualifying_diagnosis(record, as_of),
-  }
+  spec history = history_of(record, periods, as_of)
 
   claim result.is_waived
     == (was_confined_long_enough(record.issued, periods) or is_terminally_ill(record, as_of))
@@ -167,7 +163,7 @@ pub fn decide(record: Record, as_of: Date) -> Decision {
   }
 }
 
-pub fn free_days_of(
+internal fn free_days_of(
   record: Record,
   as_of: Date,
   periods: [Period],
@@ -180,7 +176,7 @@ fn qualifying(issued: Date, found: [Confinement]) -> List<Confinement> {
   found.filter(each => judge_confinement(issued, each).qualifies())
 }
 
-pub fn qualifying_diagnosis(record: Record, as_of: Date) -> Date? {
+fn qualifying_diagnosis(record: Record, as_of: Date) -> Date? {
   claim (result is not none) == is_terminally_ill(record, as_of)
   claim if result is some(date) { record.certification?.diagnosed == date }
 
@@ -227,6 +223,10 @@ pub spec fn is_terminally_ill(record: Record, as_of: Date) -> Bool {
     and certification.life_expectancy_months <= 12
     and past_first_year(record.issued, certification.diagnosed)
     and epoch_day(certification.diagnosed) <= epoch_day(as_of)
+}
+
+pub spec fn history_of(record: Record, periods: [Period], as_of: Date) -> History {
+  History { issued: record.issued, periods, diagnosed: qualifying_diagnosis(record, as_of) }
 }
 
 pub spec fn is_a_ground(finding: Finding) -> Bool {

@@ -3,11 +3,11 @@
 must be proved
 
 import time { Date, epoch_day }
-import ./answers
+import ./answers { Answer }
 import ./confinement { confinements, days_in_facility, includes, is_in_facility }
 import ./dates
-import ./decision { Finding, decide, qualifying_diagnosis }
-import ./free_days { History }
+import ./decision { Finding, decide, history_of }
+import ./free_days
 import ./record { Record, Stay, covers, is_elapsed_part }
 
 // The harms that must never happen, in plain days and in terms of the record as it was written.
@@ -216,17 +216,9 @@ pub proof fn a_settled_answer_never_changes(record: Record, as_of: Date, later: 
     if first[i].ruling is not :pending { first[i] == second[i] }
   }
 
-  a = History {
-    issued: record.issued,
-    periods: record.periods(as_of),
-    diagnosed: qualifying_diagnosis(record, as_of),
-  }
+  a = history_of(record, record.periods(as_of), as_of)
 
-  b = History {
-    issued: record.issued,
-    periods: record.periods(later),
-    diagnosed: qualifying_diagnosis(record, later),
-  }
+  b = history_of(record, record.periods(later), later)
 
   the_past_is_kept(record, as_of, later)
   free_days.histories_agree(a, b, epoch_day(as_of))
@@ -243,4 +235,118 @@ proof fn the_past_is_kept(record: Record, as_of: Date, later: Date) {
 
   claim free_days.is_kept(record.periods(as_of), record.periods(later), epoch_day(as_of))
   claim free_days.is_kept(record.periods(later), record.periods(as_of), epoch_day(as_of))
+}
+
+// The harms to the insurer and to the owner, again in plain days and from the record as written.
+
+// A charge is never waived in the contract's first 365 days, or long after the ground for it. The
+// owner was in a facility that day or had left one in the 90 days before, or was diagnosed in
+// the 366.
+pub proof fn no_charge_is_waived_out_of_time(record: Record, as_of: Date, answer: Answer) {
+  require decide(record, as_of).answers.has(answer), answer.ruling is :waived(_)
+
+  spec day = epoch_day(answer.withdrawal.date)
+
+  claim days_after_issue(record, answer.withdrawal.date) >= 365
+  claim if answer.ruling is :waived(:confinement(_)) { is_in_or_just_out(record, day) }
+  claim if answer.ruling is :waived(:illness(_)) {
+    record.certification is some(certification)
+      and 0 <= day - epoch_day(certification.diagnosed) <= 366
+  }
+
+  if answer.ruling is :waived(:confinement(began)) {
+    dates.first_year_lasts_a_year(record.issued, began)
+    a_free_day_is_near_a_stay(record, as_of, began, day)
+  }
+
+  if answer.ruling is :waived(:illness(diagnosed)) {
+    dates.first_year_lasts_a_year(record.issued, diagnosed)
+    dates.twelve_months_last_a_year(diagnosed, answer.withdrawal.date)
+  }
+}
+
+spec fn is_in_or_just_out(record: Record, day: Int) -> Bool {
+  any stay in record.stays {
+    covers(stay, day) or stay.discharged is some(left) and 0 <= day - epoch_day(left) <= 90
+  }
+}
+
+proof fn a_free_day_is_near_a_stay(record: Record, as_of: Date, began: Date, day: Int) {
+  require day <= epoch_day(as_of)
+
+  claim if history_of(record, record.periods(as_of), as_of).confinement_frees(began, day) {
+    is_in_or_just_out(record, day)
+  }
+}
+
+// A claim that's denied has no free period and no charge waived, and one that's waived has a
+// period.
+pub proof fn only_a_waived_claim_has_free_days(record: Record, as_of: Date) {
+  spec made = decide(record, as_of)
+
+  claim made.is_waived == not made.free_periods.is_empty()
+  claim made.is_waived or every answer in made.answers { answer.ruling is not :waived(_) }
+
+  history = history_of(record, record.periods(as_of), as_of)
+
+  prove every day: time.DayNumber {
+    if history.is_free(day) { made.is_waived }
+  } by {
+    decision.a_free_day_has_qualified(history, confinements(history.periods), day)
+  }
+
+  if made.free_periods.first() is some(period) {
+    prove history.is_free(period.from.day_number()) or history.is_free(as_of.day_number())
+  }
+
+  decision.qualifying_frees_a_day(history, confinements(history.periods))
+}
+
+// An owner who was first admitted after the first year is never charged while a stay that has had
+// its 90 days goes on, or in the 90 days after it.
+pub proof fn a_long_stay_is_never_charged(record: Record, as_of: Date, long: Stay, answer: Answer) {
+  spec day = epoch_day(answer.withdrawal.date)
+
+  require every stay in record.stays { days_after_issue(record, stay.admitted) >= 366 }
+  require record.stays.has(long), covers(long, epoch_day(long.admitted) + 89)
+  require epoch_day(long.admitted) + 90 <= day
+  require long.discharged is not some(left) or day <= epoch_day(left) + 90
+  require decide(record, as_of).answers.has(answer)
+
+  claim answer.ruling is not :due(_)
+
+  if day <= epoch_day(as_of) { a_long_stay_frees(record, as_of, long, day) }
+}
+
+proof fn a_long_stay_frees(record: Record, as_of: Date, long: Stay, day: Int) {
+  require every stay in record.stays { days_after_issue(record, stay.admitted) >= 366 }
+  require record.stays.has(long), covers(long, epoch_day(long.admitted) + 89)
+  require epoch_day(long.admitted) + 90 <= day <= epoch_day(as_of)
+  require long.discharged is not some(left) or day <= epoch_day(left) + 90
+
+  spec periods = record.periods(as_of)
+  spec history = history_of(record, periods, as_of)
+
+  claim if confinements(periods) returns _ { history.is_free_for_confinement(day) }
+
+  prove any each in periods { is_elapsed_part(each, long, as_of) }
+  if periods.first_where(each => is_elapsed_part(each, long, as_of)) is some(period)
+      and confinements(periods).first_where(each => includes(each, period)) is some(whole) {
+    begins_with_a_stay(record, as_of, whole.began)
+    dates.first_year_lasts_a_year(record.issued, whole.began)
+    free_days.a_long_period_frees(history, whole, period, day)
+  }
+}
+
+// Nor is an owner who qualifies by an illness charged in the 365 days after its diagnosis.
+pub proof fn an_illness_is_never_charged(record: Record, as_of: Date, answer: Answer) {
+  require decision.is_terminally_ill(record, as_of), decide(record, as_of).answers.has(answer)
+  require record.certification is some(certification)
+    and 0 <= epoch_day(answer.withdrawal.date) - epoch_day(certification.diagnosed) <= 365
+
+  claim answer.ruling is not :due(_)
+
+  if record.certification is some(certification) {
+    dates.twelve_months_last_a_year(certification.diagnosed, answer.withdrawal.date)
+  }
 }

@@ -114,7 +114,7 @@ pub proof fn includes_all_its_days(periods: [Period], whole: Confinement, period
   days_add_up(periods, epoch_day(whole.began), discharged, epoch_day(whole.ended))
 }
 
-proof fn period_has_all_days(periods: [Period], period: Period, from: Int, until: Int) {
+pub proof fn period_has_all_days(periods: [Period], period: Period, from: Int, until: Int) {
   require periods.has(period)
   require epoch_day(period.admitted) <= from <= until <= epoch_day(period.discharged)
 

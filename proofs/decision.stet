@@ -109,11 +109,7 @@ proof fn free_days_are_right(record: Record, as_of: Date, periods: [Period], fou
 
   require every i in 1..found.size { epoch_day(found[i - 1].ended) < epoch_day(found[i].began) }
 
-  spec history = History {
-    issued: record.issued,
-    periods,
-    diagnosed: qualifying_diagnosis(record, as_of),
-  }
+  spec history = history_of(record, periods, as_of)
 
   claim free_days_of(record, as_of, periods, found).is_right_for(history)
 
@@ -165,4 +161,43 @@ proof fn begins_its_confinement(periods: [Period], whole: Confinement, first: Pe
 
   time.epoch_day_round_trip(whole.began)
   time.epoch_day_round_trip(first.admitted)
+}
+
+pub proof fn a_free_day_has_qualified(history: History, found: [Confinement], day: Int) {
+  require every each in found { is_confinement(history.periods, each) }
+  require every period in history.periods {
+    any each in found { includes(each, period) }
+  }
+
+  claim if history.is_free_for_confinement(day) {
+    was_confined_long_enough(history.issued, history.periods)
+  }
+
+  qualifying_is_found(history.issued, history.periods, found)
+  if history.periods.first_where(each => history.confinement_frees(each.admitted, day))
+      is some(first) {
+    a_confinement_that_frees_qualifies(history, found, first.admitted, day)
+  }
+}
+
+// A confinement that qualifies makes its last day free, and an illness its first.
+pub proof fn qualifying_frees_a_day(history: History, found: [Confinement]) {
+  require every each in found { is_confinement(history.periods, each) }
+  require every period in history.periods {
+    any each in found { includes(each, period) }
+  }
+
+  claim if was_confined_long_enough(history.issued, history.periods)
+      or history.diagnosed is not none {
+    any day: time.DayNumber { history.is_free(day) }
+  }
+
+  qualifying_is_found(history.issued, history.periods, found)
+  if found.first_where(each => past_first_year(history.issued, each.began) and each.days >= 90)
+      is some(whole) {
+    free_days.its_last_day_is_free(history, whole)
+    prove history.is_free(whole.ended.day_number())
+  }
+
+  if history.diagnosed is some(date) { prove history.is_free(date.day_number()) }
 }

@@ -69,6 +69,37 @@ proof fn a_stay_frees_its_days(history: History, whole: Confinement, period: Per
   }
 }
 
+pub proof fn a_long_period_frees(history: History, whole: Confinement, period: Period, day: Int) {
+  require is_confinement(history.periods, whole), past_first_year(history.issued, whole.began)
+  require history.periods.has(period), includes(whole, period)
+  require epoch_day(period.admitted) + 90 <= min(day, epoch_day(period.discharged))
+  require day <= epoch_day(period.discharged) + 90
+
+  claim history.is_free_for_confinement(day)
+
+  admitted = epoch_day(period.admitted)
+  confinement.period_has_all_days(history.periods, period, admitted, admitted + 90)
+  confinement.days_add_up(history.periods, epoch_day(whole.began), admitted, admitted + 90)
+  confinement.days_add_up(history.periods, epoch_day(whole.began), admitted + 90, day)
+  prove history.confinement_frees(whole.began, day)
+}
+
+pub proof fn its_last_day_is_free(history: History, whole: Confinement) {
+  require is_confinement(history.periods, whole), past_first_year(history.issued, whole.began)
+  require whole.days >= 90
+
+  claim history.is_free_for_confinement(epoch_day(whole.ended))
+
+  day = epoch_day(whole.ended)
+  if history.periods.first_where(each => each.discharged == whole.ended) is some(last)
+      and history.periods.first_where(each => each.admitted == whole.began) is some(first) {
+    dates.six_months_last_half_a_year(last.discharged, whole.began)
+    prove epoch_day(whole.began) <= epoch_day(last.admitted)
+    prove is_unbroken(history.periods, whole.began, last.admitted)
+    prove history.confinement_frees(first.admitted, day)
+  }
+}
+
 proof fn ninety_days_precede(periods: [Period], began: Date, ninetieth: Date, day: Int) {
   require confinement.is_ninetieth_day(periods, began, ninetieth)
 
