@@ -16,8 +16,11 @@ pub fn joined(take spans: List<Span>) -> List<Span> {
   var current = spans.first() else return []
   var finished = List<Span>()
   for at, span in spans {
+    // Only `current` can still grow.
     invariant is_joined(finished + [current])
     invariant every later in spans[at..] { current.from <= later.from }
+
+    // No day is lost, and none is added.
     invariant every day: Int {
       if covers(spans[..at], day) { covers(finished, day) or current.has(day) }
     }

@@ -65,10 +65,4 @@ pub proof fn withdrawals_line_up(a: [Answer], b: [Answer], withdrawals: [Withdra
   require answers_each(a, withdrawals), answers_each(b, withdrawals)
 
   claim a.size == b.size and every i in 0..a.size { a[i].withdrawal == b[i].withdrawal }
-
-  permutation_sorted(
-    a.map(each => each.withdrawal),
-    b.map(each => each.withdrawal),
-    (x, y) => comes_before(x, y),
-  )
 }

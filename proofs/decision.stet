@@ -158,9 +158,6 @@ proof fn begins_its_confinement(periods: [Period], whole: Confinement, first: Pe
   require not is_bridged(periods, first.admitted)
 
   claim whole.began == first.admitted
-
-  time.epoch_day_round_trip(whole.began)
-  time.epoch_day_round_trip(first.admitted)
 }
 
 pub proof fn a_free_day_has_qualified(history: History, found: [Confinement], day: Int) {
@@ -196,8 +193,5 @@ pub proof fn qualifying_frees_a_day(history: History, found: [Confinement]) {
   if found.first_where(each => past_first_year(history.issued, each.began) and each.days >= 90)
       is some(whole) {
     free_days.its_last_day_is_free(history, whole)
-    prove history.is_free(whole.ended.day_number())
   }
-
-  if history.diagnosed is some(date) { prove history.is_free(date.day_number()) }
 }

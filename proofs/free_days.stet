@@ -15,6 +15,8 @@ pub proof fn order_is_ignored(
 
   of_a = a.filter_map(period => freed_by_stay(period, qualifying))
   of_b = b.filter_map(period => freed_by_stay(period, qualifying))
+
+  // Both give the same spans, so they cover the same days.
   prove every span in of_a { of_b.has(span) }
   prove every span in of_b { of_a.has(span) }
   spans.same_days_same_spans(joined(of_a), joined(of_b))
@@ -80,7 +82,6 @@ pub proof fn a_long_period_frees(history: History, whole: Confinement, period: P
   admitted = epoch_day(period.admitted)
   confinement.period_has_all_days(history.periods, period, admitted, admitted + 90)
   confinement.days_add_up(history.periods, epoch_day(whole.began), admitted, admitted + 90)
-  confinement.days_add_up(history.periods, epoch_day(whole.began), admitted + 90, day)
   prove history.confinement_frees(whole.began, day)
 }
 
@@ -90,13 +91,10 @@ pub proof fn its_last_day_is_free(history: History, whole: Confinement) {
 
   claim history.is_free_for_confinement(epoch_day(whole.ended))
 
-  day = epoch_day(whole.ended)
   if history.periods.first_where(each => each.discharged == whole.ended) is some(last)
       and history.periods.first_where(each => each.admitted == whole.began) is some(first) {
     dates.six_months_last_half_a_year(last.discharged, whole.began)
-    prove epoch_day(whole.began) <= epoch_day(last.admitted)
     prove is_unbroken(history.periods, whole.began, last.admitted)
-    prove history.confinement_frees(first.admitted, day)
   }
 }
 
@@ -106,11 +104,7 @@ proof fn ninety_days_precede(periods: [Period], began: Date, ninetieth: Date, da
   claim (days_in_facility(periods, epoch_day(began), day) >= 90) == (epoch_day(ninetieth) < day)
 
   if epoch_day(ninetieth) < day {
-    confinement.days_add_up(periods, epoch_day(began), epoch_day(ninetieth), day)
     confinement.days_add_up(periods, epoch_day(ninetieth), epoch_day(ninetieth) + 1, day)
-    prove days_in_facility(periods, epoch_day(ninetieth), epoch_day(ninetieth) + 1) == 1
-  } else if epoch_day(began) <= day {
-    confinement.days_add_up(periods, epoch_day(began), day, epoch_day(ninetieth))
   }
 }
 
@@ -153,10 +147,8 @@ pub proof fn a_free_day_has_a_stay(history: History, whole: Confinement, day: In
 
       prove every each in ended..day { not confinement.is_in_facility(periods, each) }
       prove days_in_facility(periods, ended, day) == 0
-      confinement.days_add_up(periods, began, ended, day)
     }
 
-    prove whole.days >= 90
     if whole.ninetieth_day is some(ninetieth) {
       ninety_days_precede(periods, whole.began, ninetieth, day)
       prove stay_frees(whole, period, day)
@@ -290,18 +282,6 @@ pub spec fn is_kept(a: [Period], b: [Period], last: Int) -> Bool {
   }
 }
 
-proof fn bridging_is_kept(a: [Period], b: [Period], last: Int, date: Date) {
-  require is_kept(a, b, last), epoch_day(date) <= last
-
-  claim if confinement.is_bridged(a, date) { confinement.is_bridged(b, date) }
-
-  prove every other in b {
-    if last <= epoch_day(other.discharged) { dates.within_six_months(other.discharged, date) }
-  } by {
-    dates.six_months_last_half_a_year(other.discharged, date)
-  }
-}
-
 // Only what had happened by a day decides whether it's free.
 pub proof fn freeing_is_kept(a: History, b: History, last: Int, began: Date, day: Int) {
   require a.issued == b.issued,
@@ -322,9 +302,6 @@ pub proof fn freeing_is_kept(a: History, b: History, last: Int, began: Date, day
       confinement.is_bridged(a.periods, period.admitted)
         == confinement.is_bridged(b.periods, period.admitted)
     }
-  } by {
-    bridging_is_kept(a.periods, b.periods, last, period.admitted)
-    bridging_is_kept(b.periods, a.periods, last, period.admitted)
   }
 }
 
@@ -333,14 +310,6 @@ pub proof fn none_frees_before(history: History, began: Date, other: Date, day: 
   require history.confinement_frees(began, day), history.confinement_frees(other, day)
 
   claim epoch_day(other) <= epoch_day(began)
-
-  prove every period in history.periods {
-    if day <= epoch_day(period.discharged) + 90 {
-      dates.within_six_months(period.discharged, other)
-    }
-  } by {
-    dates.six_months_last_half_a_year(period.discharged, other)
-  }
 }
 
 // The two histories give each day through `last` the same grounds.
@@ -374,6 +343,8 @@ pub proof fn histories_agree(a: History, b: History, last: Int) {
     }
   } by {
     if a.confinement_frees(began, day) { freeing_is_kept(a, b, last, began, day) }
+
+    // This is the same argument, the other way around.
     if b.confinement_frees(began, day) { freeing_is_kept(b, a, last, began, day) }
   }
 }

@@ -10,8 +10,6 @@ pub proof fn same_days_same_spans(a: [Span], b: [Span]) {
 
   prove every span in a { b.has(span) } by { span_is_shared(a, b, span) }
   prove every span in b { a.has(span) } by { span_is_shared(b, a, span) }
-
-  same_members_sorted(a, b, (x, y) => x.from < y.from)
 }
 
 proof fn span_is_shared(a: [Span], b: [Span], span: Span) {
@@ -20,12 +18,9 @@ proof fn span_is_shared(a: [Span], b: [Span], span: Span) {
 
   claim b.has(span)
 
-  prove covers(a, span.from)
-
   if b.first_where(each => each.has(span.from)) is some(other) {
     has_no_neighbor(a, span)
     has_no_neighbor(b, other)
-    prove other == span
   }
 }
 
