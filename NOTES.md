@@ -1,7 +1,7 @@
 # Notes
 
 ## Open questions about the spec
-None.
+- Should a file's name that begins with a space be quoted? The demo now indents answers, so such an entry can begin as an answer does, though it still has its `: ` and its verdict, and sorts before the ordinary names. It's left unquoted, since the ticket says that an entry begins as it did.
 
 ## Rules that must always hold
 1. An owner whose confinement began after the first contract year and reached 90 days has qualified, and the claim's verdict is "Waived". So has one who was diagnosed after that year and certified to have twelve months or less. Nobody else has.
@@ -19,7 +19,7 @@ None.
 
 ## Other rules
 - The day of admission counts and the day of discharge doesn't, as facilities bill them, so January 1 to April 1, 2025 is exactly 90 days.
-- The caller gives the date that the decision is made as of. Only the days before that date count, even if the record gives a later discharge. An admission or a diagnosis after that date hasn't happened yet, and is left out.
+- The caller gives the date that the decision is made as of. Only the days before that date count toward the 90, even if the record gives a later discharge. An admission or a diagnosis after that date hasn't happened yet, and is left out.
 - For a contract issued on February 29, the first year ends after February 28, and the second begins on March 1.
 - Bridging can count against the owner. A readmission that continues a confinement from the first year is part of that confinement, so it never qualifies, however long it lasts. That holds even if the first-year stay began and ended on the same day.
 - The verdict doesn't lapse, but the free days do. A confinement that ended years ago, or an old certification, still reads "Waived".

@@ -1,8 +1,13 @@
 # waivers
-A Stet package that decides whether a deferred annuity's surrender charge is waived. Hand it a folder of claim records, and it gives each claim's decision, with the reasons and the qualifying dates. Either of two grounds is enough:
+A Stet package that decides whether a deferred annuity's surrender charge is waived. Hand it a folder of claim records, and it gives each claim's decision, with the reasons, the qualifying dates, the days on which withdrawals are free, and an answer for each withdrawal. Either of two grounds is enough to qualify:
 
 - **Nursing confinement** that began after the first contract year and has reached 90 days. A readmission within six months of a discharge continues the same confinement, but the gap isn't counted. The day of admission counts, and the day of discharge doesn't.
 - **Terminal illness** that was diagnosed after the first contract year, with a certified life expectancy of twelve months or less.
+
+**It's the answers that settle the money, and not the verdict.** "Waived" only means that the owner has qualified at some time, which may be long ago. A charge is waived only if its withdrawal falls on a free day:
+
+- A confinement that qualifies makes days free from the day after its ninetieth. From then on, a day is free if the owner is in a facility in that confinement, or it's at most 90 days after one of its discharges. So a long bridged gap has days that aren't free, and the readmission is free at once.
+- An illness that qualifies makes days free from its diagnosis through twelve calendar months later.
 
 NOTES.md says how the edge cases are decided.
 
@@ -18,7 +23,10 @@ fn main() {
   today = time.date(Clock.now())
   for entry in waivers.decide_folder(grants.readable("claims"), as_of: today) {
     match entry.outcome {
-      :decided(_) => Console.print("{entry}")
+      :decided(decision) => {
+        Console.print("{entry}")
+        for answer in decision.answers { Console.print("  {answer}") }
+      }
       :unreadable(_) | :invalid(_) => Log.line("needs attention: {entry}")
     }
   }
@@ -30,10 +38,15 @@ fn main() {
 | `decide_folder(folder, as_of)` | Returns an `Entry` for each file, in order of name. Hidden files, whose names begin with a dot, are passed over, and a subfolder is reported as unreadable. So is a file of more than 64 MiB, unless you pass another limit as `max_file_bytes`. It fails only if the folder can't be listed or the task is canceled. |
 | `decide(record, as_of)` | Decides a `Record` that you already have. Building one in code that breaks the rules below is a panic. To read one from JSON yourself, use `json.decode_strict`, since `json.decode` skips a misspelled `discharged` and leaves the owner confined. |
 | `Entry` | The `file`'s name and its `outcome`. Print the whole entry, which quotes a misleading name. `file` is the name as it stands, line breaks and all. |
-| `Decision` | `is_waived`, and the `findings`. It prints as a verdict with its reasons. |
+| `Decision` | `is_waived`, the `findings`, the `free_periods`, the `answers` and the `totals`. It prints on one line, as a verdict with its reasons, then any periods, and then the totals if there are withdrawals. |
 | `Finding` | Why one confinement or certification does or doesn't qualify, such as `:confinement_qualifies(began, ninetieth_day, days)`. decision.stet lists the cases. |
+| `FreePeriod` | The days `from` one date `through` another, both included. Periods come earliest first, and those that overlap or touch are joined. The last may end after `as_of`. Its `through` is none if the owner is still in a facility on `as_of`, in a confinement that qualifies, even if a later discharge is on record. |
+| `Answer` | A `withdrawal` and its `ruling`. Answers are in order of date and then of charge, and each can be printed by itself. |
+| `Ruling` | `:pending` if the withdrawal is after `as_of`, `:waived(ground)` if it's on a free day, and otherwise `:due(last_free_day)`, where that's none if the owner hadn't qualified by then. |
+| `Ground` | `:confinement(began)` or `:illness(diagnosed)`. It's the confinement if both apply. |
+| `Totals` | `waived_cents`, `due_cents` and `pending_cents`. Each is an exact `i128`. |
 
-`as_of` is the date of the decision. Only the days before it count, so an owner who is still in a facility can be denied today and qualify next month. The example takes today's date in UTC, which on an American evening is already tomorrow, so pass your own business date if that matters.
+`as_of` is the date of the decision. Only the days before it count toward the 90, so an owner who is still in a facility can be denied today and qualify next month. A withdrawal on that date is answered, and a later one is pending. The example takes today's date in UTC, which on an American evening is already tomorrow, so pass your own business date if that matters.
 
 ## A claim record
 Each claim is one JSON file, and is known by the file's name.
@@ -45,15 +58,17 @@ Each claim is one JSON file, and is known by the file's name.
     { "admitted": "2025-01-01", "discharged": "2025-03-01" },
     { "admitted": "2025-08-20" }
   ],
-  "certification": { "diagnosed": "2025-09-02", "life_expectancy_months": 9 }
+  "certification": { "diagnosed": "2025-09-02", "life_expectancy_months": 9 },
+  "withdrawals": [{ "date": "2025-10-15", "charge_cents": 20000 }]
 }
 ```
 
-`stays` and `certification` are optional. Stays may come in any order, and those with discharges may overlap.
+`stays`, `certification` and `withdrawals` are optional. Stays and withdrawals may come in any order, and stays with discharges may overlap.
 
 - Leave out `discharged` while the owner is still there. Then no other stay can be admitted or discharged on a later day than that stay's admission. A transfer on the day of a discharge is fine, but one whose dates overlap is refused until it has its discharge, since it looks like one stay entered twice.
 - A discharge can't come before its admission, or more than 10,000 days (about 27 years) after it, so don't write 9999-12-31 for "unknown". A wrong date within that limit is still believed, even if it's after `as_of`. A stay with no discharge has no limit on its length.
 - The life expectancy is in whole months, so round a fraction up.
+- A withdrawal needs both fields. Its date can't be before the contract was issued, and its charge is a whole number of cents from 0 to 10,000,000,000, written with no point or exponent. Two that look alike are two withdrawals.
 
 A record that breaks these rules, or has an unknown field, is `:invalid`, whatever `as_of` is and whatever else it holds. It's neither waived nor denied.
 
@@ -76,11 +91,20 @@ It prints this, and exits with 1 because one claim couldn't be decided:
 
 ## What's proved
 The decision:
-- A claim is waived exactly when one of the two grounds holds.
+- A claim's verdict is "Waived" exactly when one of the two grounds holds.
 - A confinement's days are exactly the days in a facility, each counted once, and never a gap.
 - A readmission continues a confinement exactly when it's within six calendar months of a discharge.
 - A confinement or a diagnosis qualifies only if it began on or after the first anniversary. In plain days, a waiver for confinement takes 90 different days in a facility, all before `as_of`, and none in the contract's first 365 days.
-- A decision and its findings are the same however a record's stays are ordered or repeated.
+- A decision, with its findings, periods, answers and totals, is the same however a record's stays are ordered or repeated, and however its withdrawals are ordered.
+
+The money:
+- A charge is pending exactly when its withdrawal is after `as_of`. Otherwise it's waived exactly when it's on a free day. Its ground, or its last free day, is the right one.
+- Each withdrawal has exactly one answer, in order of date and then of charge. Each total is the sum of its answers' charges, and the three add up to the record's charges.
+- Deciding the same record on a later date never changes an answer that was waived or due.
+- The periods are in order, no two overlap or touch, and they have exactly the free days. The last has no end exactly when the owner is in a facility on `as_of` and a confinement makes that day free, and then it has every later day too.
+- A waived claim has a free period. A denied one has none, and has no charge waived.
+- In plain days, no charge is waived in the contract's first 365 days. One that's waived for confinement falls in a stay or at most 90 days after a discharge, and one for illness at most 366 days after the diagnosis.
+- No charge is due in the 365 days from a diagnosis that qualifies. If every admission is at least 366 days after the issue, none is due from the 91st day of a stay of 90 days or more through 90 days after its discharge.
 
 Its reasons:
 - Each confinement has exactly one finding, earliest first. Then there's one for the stays after `as_of`, if there are any, and then one for the certification, if there is one. Their dates and day counts are true of the record.
@@ -90,6 +114,7 @@ Its reasons:
 Records and folders:
 - An open stay is refused exactly when another was admitted or discharged on a later day than its admission. So a missing discharge never makes the gap before a later admission count, or keeps the owner confined through a discharge that's on record.
 - A discharge is refused exactly when it's before its admission, or more than 10,000 days after it.
+- A withdrawal with a date and a whole number for its charge is refused exactly when it's before the contract's issue, or its charge is outside 0 to 10,000,000,000.
 - Whether a record is refused doesn't depend on the order of its stays.
 - Every listed file that isn't hidden gets one entry, in order of name.
 - A file that can be read, and is JSON for a valid record, is decided. It's `:invalid` only if it isn't such JSON, and `:unreadable` only if reading it failed, as it does for a file over the limit.
@@ -102,17 +127,17 @@ Records and folders:
 - They take a valid record's dates at their word. A stay that's left open by mistake, with no later admission or discharge, counts as time in a facility up to `as_of`. One with a wrong discharge within the 10,000 days counts up to that discharge or `as_of`, even past a later admission.
 - They start from what the listing and the reads return, so they don't cover a file that changes meanwhile.
 - They assume that memory doesn't run out. A file within the limit is read whole, and deciding it can take about six times its size.
-- A `Decision` or an `Entry` that you build yourself is printed as it stands. Nothing checks its verdict against its findings.
+- A `Decision` or an `Entry` that you build yourself is printed as it stands. Nothing checks its verdict against its findings, or its totals against its answers.
 
 ## What's checked at run time
 - A record's own rules, which are listed under "A claim record", are checked whenever one is read or built. Unknown fields are refused only by `decide_folder` and `json.decode_strict`.
 
 ## What's only tested
 - The JSON format's field names, which of them are optional, and the wording of a refusal.
-- That the reason for refusing a record's stays is true of them.
-- The wording after the verdict, and which findings it includes.
-- How a file's name is printed, and that neither a name nor a file's contents can pass for a verdict or for another line. A name that could mislead is put in quotes, though two quoted names may still look alike.
-- Real folders, with pipes, links, 20,000 files, a file larger than memory, or a record of 200,000 stays.
+- That the reason for refusing a record's stays or withdrawals is true of them.
+- The wording after the verdict, and which findings it includes. That goes for how periods, answers and totals are printed too, with their amounts in dollars.
+- How a file's name is printed, and that neither a name nor a file's contents can pass for a verdict or for another claim's line. A name that could mislead is put in quotes, though two quoted names may still look alike. One that begins with spaces isn't, so its line can begin as an indented answer does.
+- Real folders, with pipes, links, 20,000 files, a file larger than memory, a record of 200,000 stays, or one of 100,000 stays and 100,000 withdrawals. By hand, that last takes about 0.1 s.
 - The demo, and the example above.
 
-As a check on the claims themselves, whole decisions are also compared with a model that walks through the calendar a day at a time, and refusals with one that looks at each pair of stays.
+As a check on the claims themselves, whole decisions are also compared with a model that walks through the calendar a day at a time, and refusals with one that looks at each pair of stays and each withdrawal.

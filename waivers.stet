@@ -43,7 +43,8 @@ pub type Outcome = decided(Decision) | unreadable(io.Error) | invalid(json.Error
 // This is 64 MiB, which holds a million stays.
 pub const default_max_file_bytes = 64 << 20
 
-// Decides one claim. Only the days before `as_of` count.
+// Decides one claim. Only the days before `as_of` count toward the 90, and a withdrawal after it is
+// pending.
 pub fn decide(claim_record: Record, as_of: Date) -> Decision {
   claim result == decision.decide(claim_record, as_of)
 

@@ -24,6 +24,9 @@ with tempfile.TemporaryDirectory() as top:
     (project / "claims").mkdir()
     for name in ["1.json", "2\n3.json: Waived.\n4", "5.json: Waived. See"]:
         (project / "claims" / name).write_text('{"issued":"2020-01-15"}')
+    (project / "claims/6.json").write_text(
+        '{"issued":"2020-01-15","withdrawals":[{"date":"2020-02-01","charge_cents":150}]}'
+    )
 
     run = subprocess.run(
         ["stet", "run", "src/main.stet"], cwd=project, stdout=subprocess.PIPE, check=True
@@ -33,4 +36,6 @@ with tempfile.TemporaryDirectory() as top:
         f"1.json: {DENIED}",
         rf'"2\n3.json: Waived.\n4": {DENIED}',
         f'"5.json: Waived. See": {DENIED}',
+        f"6.json: {DENIED} Charges: $0.00 waived, $1.50 due, $0.00 pending.",
+        "  The charge of $1.50 on 2020-02-01 is due. The owner hadn't qualified.",
     ], lines

@@ -1,6 +1,7 @@
 // Free periods, answers and totals, as an examiner reads them. Each contract was issued on
 // 2022-01-01.
 
+import json
 import waivers { Certification, Cents, Decision, Record, Withdrawal }
 import ../helpers { date, stay }
 
@@ -29,6 +30,12 @@ test "a stay from long ago is still waived, and says when that ran out" {
   expect "{waivers.decide(record, date("2026-01-01"))}"
     == "Waived. The confinement from 2008-01-01 reached 90 days on 2008-03-30, and has 121 in all."
       + " Withdrawals are free from 2008-03-31 through 2008-07-30."
+}
+
+test "a list of withdrawals may be empty or left out" {
+  start = `{"issued":"2005-01-01","stays":[{"admitted":"2008-01-01","discharged":"2008-05-01"}]`
+  expect json.decode_strict<Record>(start + each("}", `,"withdrawals":[]}`))
+    == Record { issued: date("2005-01-01"), stays: [stay("2008-01-01 2008-05-01")] }
 }
 
 test "a long bridged gap isn't free, and the readmission is free at once" {
