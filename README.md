@@ -136,7 +136,7 @@ Records and folders:
 - The JSON format's field names, which of them are optional, and the wording of a refusal.
 - That the reason for refusing a record's stays or withdrawals is true of them.
 - The wording after the verdict, and which findings it includes. That goes for how periods, answers and totals are printed too, with their amounts in dollars.
-- How a file's name is printed, and that neither a name nor a file's contents can pass for a verdict or for another claim's line. A name that could mislead is put in quotes, though two quoted names may still look alike. One that begins with spaces isn't, so its line can begin as an indented answer does.
+- How a file's name is printed, and that neither a name nor a file's contents can pass for a verdict or for another line, an indented answer included. A name that could mislead, such as one that begins with a space, is put in quotes, though two quoted names may still look alike.
 - Real folders, with pipes, links, 20,000 files, a file larger than memory, a record of 200,000 stays, or one of 100,000 stays and 100,000 withdrawals. By hand, that last takes about 0.1 s.
 - The demo, and the example above.
 

@@ -130,10 +130,13 @@ Entry is Shown {
 }
 
 // A name is printed as a JSON string if it could otherwise pass for a verdict, for another claim's
-// line, or for another name that was quoted. Any character outside ASCII might be a look-alike.
+// line, for an indented answer, or for another name that was quoted. Any character outside ASCII
+// might be a look-alike.
 fn printed_name(file: Str) -> Text {
-  could_mislead =
-    file.contains(": ") or file.starts_with(`"`) or file.chars.any(c => c is not ' '..='~')
+  could_mislead = file.contains(": ")
+    or file.starts_with(`"`)
+    or file.starts_with(" ")
+    or file.chars.any(c => c is not ' '..='~')
   if not could_mislead { return file }
 
   // `json.quote` leaves line separators and marks of direction as they are.

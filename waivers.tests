@@ -181,6 +181,17 @@ test "a file's name can't imitate a verdict or another claim's name" {
   expect register() == ["\"{file}\": {denied}"]
 }
 
+test "a file's name can't pass for an indented answer" {
+  answer = "  The charge of $1.00 on 2025-01-01 is pending."
+  for file in ["  a.json", " b.json", "a b.json", answer] { put(file, short_stay) }
+  expect register() == [
+    "\"{answer}\": {denied}",
+    `"  a.json": ` + denied,
+    `" b.json": ` + denied,
+    "a b.json: {denied}",
+  ]
+}
+
 fn line_for(file: Str) -> Text {
   "{Entry { file, outcome: :decided(Decision { is_waived: false, findings: [] }) }}"
 }
@@ -197,7 +208,7 @@ test printed_name {
   "a\u{10feff}"         => `"a\udbff\udeff"`
 }
 
-type NamePart = char(Char) | colon | quote | line_separator
+type NamePart = char(Char) | colon | quote | space | line_separator
 
 test "any name reads back from its line, which is safe to print" (parts: List<NamePart>) {
   file = parts
@@ -205,11 +216,13 @@ test "any name reads back from its line, which is safe to print" (parts: List<Na
       :char(c) => "{c}"
       :colon => ": "
       :quote => `"`
+      :space => " "
       :line_separator => "\u{2028}"
     })
     .join("")
 
   line = line_for(file)
+  expect not line.starts_with(" ")
   expect not line.chars.any(c => c.is_unsafe_to_print())
   if line.starts_with(`"`) {
     expect json.try_decode<Text>(line.trim_suffix(no_grounds)) == file
