@@ -14,8 +14,17 @@ pub data Stay { admitted: Date, discharged: Date? = none }
 
 pub type Months = Int where 0 <= it
 
-// A physician's certification of a terminal illness.
-pub data Certification { diagnosed: Date, life_expectancy_months: Months }
+// A physician's later certification of the same illness.
+pub data Renewal { certified: Date, life_expectancy_months: Months }
+
+// A physician's certification of a terminal illness. Its renewals may be in any order.
+pub data Certification {
+  diagnosed: Date,
+  life_expectancy_months: Months,
+  renewals: List<Renewal> = [],
+}
+  where renewals.all(renewal => diagnosed <= renewal.certified),
+    "has a renewal before its diagnosis"
 
 pub type Cents = Int where 0 <= it <= 10_000_000_000
 

@@ -15,7 +15,11 @@ test "a full record is read" {
         {"admitted": "2024-01-01", "discharged": "2024-02-01"},
         {"admitted": "2024-03-01", "discharged": null}
       ],
-      "certification": {"diagnosed": "2024-01-20", "life_expectancy_months": 6},
+      "certification": {
+        "diagnosed": "2024-01-20",
+        "life_expectancy_months": 6,
+        "renewals": [{"certified": "2025-01-10", "life_expectancy_months": 3}]
+      },
       "withdrawals": [{"date": "2024-03-31", "charge_cents": 20000}]
     }
     `)
@@ -26,7 +30,11 @@ test "a full record is read" {
       Stay { admitted: date("2024-01-01"), discharged: date("2024-02-01") },
       Stay { admitted: date("2024-03-01") },
     ],
-    certification: Certification { diagnosed: date("2024-01-20"), life_expectancy_months: 6 },
+    certification: Certification {
+      diagnosed: date("2024-01-20"),
+      life_expectancy_months: 6,
+      renewals: [Renewal { certified: date("2025-01-10"), life_expectancy_months: 3 }],
+    },
     withdrawals: [Withdrawal { date: date("2024-03-31"), charge_cents: 20_000 }],
   }
 }
@@ -58,6 +66,37 @@ test "a certification needs a whole number of months" {
   expect refusal(start + `}}`) == field + "is needed"
   expect refusal(start + `,"life_expectancy_months":-1}}`) == field + "must be at least 0"
   expect refusal(start + `,"life_expectancy_months":12.5}}`) == field + "must be a whole number"
+}
+
+const certified =
+  `{"issued":"2022-01-01","certification":{"diagnosed":"2024-03-10","life_expectancy_months":9`
+
+test "a list of renewals may be empty or left out" {
+  expect parse(certified + each("}}", `,"renewals":[]}}`)).certification
+    == Certification { diagnosed: date("2024-03-10"), life_expectancy_months: 9 }
+}
+
+fn renewal_refusal(renewal: Str) -> Text { refusal(certified + `,"renewals":[` + renewal + "]}}") }
+
+test "a renewal needs a date and a whole number of months, and has no other field" {
+  start = `{"certified":"2025-03-01"`
+  field = `"certification.renewals[0].life_expectancy_months": `
+  expect renewal_refusal(start + "}") == field + "is needed"
+  expect renewal_refusal(start + `,"life_expectancy_months":-1}`) == field + "must be at least 0"
+  expect renewal_refusal(start + `,"life_expectancy_months":6.5}`)
+    == field + "must be a whole number"
+  expect renewal_refusal(`{"life_expectancy_months":6}`)
+    == `"certification.renewals[0].certified": is needed`
+  expect renewal_refusal(start + `,"life_expectancy_months":6,"renewals":[]}`)
+    == `"certification.renewals[0]": line 1: the name at column 158 isn't allowed here`
+}
+
+test "a renewal can be made on the day of the diagnosis, but no earlier" {
+  same_day = `{"certified":"2024-03-10","life_expectancy_months":6}`
+  early = `{"certified":"2024-03-09","life_expectancy_months":` + each("6}", "24}")
+  expect renewal_refusal(same_day) == "accepted"
+  expect renewal_refusal(each(early, "{same_day},{early}", "{early},{same_day}"))
+    == `"certification": has a renewal before its diagnosis`
 }
 
 fn withdrawal_refusal(withdrawal: Str) -> Text {

@@ -22,6 +22,7 @@ import ./record { is_written_as }
 pub type Record = record.Record
 pub type Stay = record.Stay
 pub type Certification = record.Certification
+pub type Renewal = record.Renewal
 pub type Months = record.Months
 pub type Withdrawal = record.Withdrawal
 pub type Cents = record.Cents

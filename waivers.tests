@@ -158,6 +158,25 @@ test "a bad withdrawal isn't decided, and holds up no other claim" {
   expect register() == ["a.json: {invalid} {reason}", "b.json: {waived}"]
 }
 
+test "a bad renewal isn't decided, and holds up no other claim" {
+  (renewal, reason) = each(
+    (
+      `"certified":"2024-03-09","life_expectancy_months":6`,
+      `"certification": has a renewal before its diagnosis`,
+    ),
+    (
+      `"certified":"2025-03-01","life_expectancy_months":-1`,
+      `"certification.renewals[0].life_expectancy_months": must be at least 0`,
+    ),
+    (`"life_expectancy_months":6`, `"certification.renewals[0].certified": is needed`),
+  )
+
+  illness = `"diagnosed":"2024-03-10","life_expectancy_months":9,"renewals":[{` + renewal + "}]"
+  put("a.json", `{"issued":"2022-01-01","certification":{` + illness + "}}")
+  put("b.json", long_stay)
+  expect register() == ["a.json: {invalid} {reason}", "b.json: {waived}"]
+}
+
 test "a file over the limit is reported, and one at the limit is decided" {
   put("a.json", long_stay + " ")
   put("b.json", long_stay)

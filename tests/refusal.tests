@@ -1,15 +1,28 @@
-// Compares refusals with an examiner who looks at each stay, each pair of them, and each
-// withdrawal.
+// Compares refusals with an examiner who looks at each stay, each pair of them, each
+// withdrawal and each renewal.
 
 import json { Json }
 import time { Date }
 import ../record
 import ../helpers { date }
 
-// A record as it was typed, which may break any rule about its stays or its withdrawals.
+// A record as it was typed, which may break any rule about its stays, withdrawals or renewals.
 data TypedStay { admitted: Date, discharged: Date? }
 data TypedWithdrawal { date: Date, charge_cents: Int }
-data TypedRecord { issued: Date, stays: List<TypedStay>, withdrawals: List<TypedWithdrawal> = [] }
+data TypedRenewal { certified: Date, life_expectancy_months: Int }
+
+data TypedCertification {
+  diagnosed: Date,
+  life_expectancy_months: Int,
+  renewals: List<TypedRenewal>,
+}
+
+data TypedRecord {
+  issued: Date,
+  stays: List<TypedStay>,
+  certification: TypedCertification? = none,
+  withdrawals: List<TypedWithdrawal> = [],
+}
 
 TypedRecord is Json
 
@@ -98,6 +111,44 @@ test "so is a record with withdrawals" (visits: Visits, charges: Charges) {
 
   reasons = faults(stays) + withdrawal_faults(issued, withdrawals)
   _ = record.parse(json.encode(TypedRecord { issued, stays, withdrawals })) catch e {
+    expect reasons.has("{e}")
+    return
+  }
+
+  expect reasons.is_empty()
+}
+
+// Returns every reason that's true of the renewals.
+fn renewal_faults(certification: TypedCertification) -> List<Text> {
+  var found = List<Text>()
+  for index, renewal in certification.renewals {
+    if renewal.certified < certification.diagnosed {
+      found.push(`"certification": has a renewal before its diagnosis`)
+    }
+
+    if renewal.life_expectancy_months < 0 {
+      place = `"certification.renewals[` + "{index}" + `].life_expectancy_months"`
+      found.push("{place}: must be at least 0")
+    }
+  }
+
+  found
+}
+
+type Renewals = List<(Day, Days)> where it.size <= 4
+
+test "and one with renewals" (visits: Visits, drawn: Renewals) {
+  diagnosed = date("2024-03-02")
+  stays = visits.map(((day, length)) => typed(day, length))
+  renewals = drawn.map(((day, months)) => TypedRenewal {
+    certified: Date { ..diagnosed, day: 1 + day },
+    life_expectancy_months: months,
+  })
+
+  certification = TypedCertification { diagnosed, life_expectancy_months: 9, renewals }
+  reasons = faults(stays) + renewal_faults(certification)
+  written = json.encode(TypedRecord { issued: date("2022-01-01"), stays, certification })
+  _ = record.parse(written) catch e {
     expect reasons.has("{e}")
     return
   }
