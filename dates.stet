@@ -1,5 +1,5 @@
 // The contract's spans of calendar time: its first year, the six months after a discharge, and the
-// twelve after a diagnosis.
+// twelve after a diagnosis or a renewal.
 
 import time { Date }
 
@@ -25,12 +25,12 @@ pub fn is_within_six_months(discharged: Date, admitted: Date) -> Bool {
 }
 
 // If that month is too short for the day, the twelve months end on its last day.
-pub fn twelve_months_after(diagnosed: Date) -> Date {
+pub fn twelve_months_after(start: Date) -> Date {
   claim every date: Date {
-    (time.epoch_day(date) <= time.epoch_day(result)) == within_twelve_months(diagnosed, date)
+    (time.epoch_day(date) <= time.epoch_day(result)) == within_twelve_months(start, date)
   }
 
-  diagnosed.plus_months(12) else last_date
+  start.plus_months(12) else last_date
 }
 
 // The same rules for claims, written from the dates' parts and not by calendar arithmetic.
@@ -47,9 +47,9 @@ pub spec fn within_six_months(discharged: Date, admitted: Date) -> Bool {
   months < 6 or months == 6 and admitted.day <= discharged.day
 }
 
-pub spec fn within_twelve_months(diagnosed: Date, date: Date) -> Bool {
-  months = (date.year - diagnosed.year) * 12 + date.month - diagnosed.month
-  months < 12 or months == 12 and date.day <= diagnosed.day
+pub spec fn within_twelve_months(start: Date, date: Date) -> Bool {
+  months = (date.year - start.year) * 12 + date.month - start.month
+  months < 12 or months == 12 and date.day <= start.day
 }
 
 // Nobody gets out of the first year early, or is kept in it for more than a leap year.
@@ -69,9 +69,9 @@ pub proof fn six_months_last_half_a_year(discharged: Date, admitted: Date) {
 }
 
 // Twelve months are never shorter than 365 days, or longer than 366.
-pub proof fn twelve_months_last_a_year(diagnosed: Date, date: Date) {
-  spec days = time.epoch_day(date) - time.epoch_day(diagnosed)
+pub proof fn twelve_months_last_a_year(start: Date, date: Date) {
+  spec days = time.epoch_day(date) - time.epoch_day(start)
 
-  claim if days <= 365 { within_twelve_months(diagnosed, date) }
-  claim if days > 366 { not within_twelve_months(diagnosed, date) }
+  claim if days <= 365 { within_twelve_months(start, date) }
+  claim if days > 366 { not within_twelve_months(start, date) }
 }

@@ -12,13 +12,14 @@ import ./confinement {
 }
 import ./dates { is_after_first_year, past_first_year }
 import ./free_days { FreeDays, FreePeriod, History }
-import ./record { Certification, Record }
+import ./record { Certification, Record, Renewal, renewals_of }
 
 const max_life_expectancy_months = 12
 
 // `findings` has one for each confinement, earliest first, then one for any stays that haven't
-// begun yet, and then one for the certification if there is one. `is_waived` only says that the
-// owner has qualified at some time, and it's the `answers` that settle the money.
+// begun yet, then one for the certification if there is one, and then one for each renewal, in
+// order of date and then of months. `is_waived` only says that the owner has qualified at some
+// time, and it's the `answers` that settle the money.
 pub data Decision {
   is_waived: Bool,
   findings: List<Finding>,
@@ -27,7 +28,8 @@ pub data Decision {
   totals: Totals = Totals {},
 }
 
-// Why a confinement or a certification does or doesn't qualify, with the dates that settle it.
+// Why a confinement, a certification or a renewal does or doesn't qualify, with the dates that
+// settle it.
 pub type Finding =
   | confinement_qualifies(began: Date, ninetieth_day: Date, days: Int)
   | confinement_too_early(began: Date)
@@ -37,11 +39,15 @@ pub type Finding =
   | diagnosis_too_early(diagnosed: Date)
   | life_expectancy_too_long(months: Int)
   | diagnosis_in_future(diagnosed: Date)
+  | renewal_qualifies(renewal: Renewal)
+  | renewal_of_early_diagnosis(renewal: Renewal)
+  | renewal_too_long(renewal: Renewal)
+  | renewal_in_future(renewal: Renewal)
 
 pub fn Finding.qualifies(self) -> Bool {
   claim result == is_a_ground(self)
 
-  self is :confinement_qualifies(_, _, _) | :illness_qualifies(_, _)
+  self is :confinement_qualifies(_, _, _) | :illness_qualifies(_, _) | :renewal_qualifies(_)
 }
 
 pub Finding is Shown {
@@ -65,6 +71,19 @@ pub Finding is Shown {
       :life_expectancy_too_long(months) =>
         "The life expectancy of {months} months is more than {max_life_expectancy_months}."
       :diagnosis_in_future(diagnosed) => "The diagnosis on {diagnosed} is still in the future."
+      :renewal_qualifies(renewal) => {
+        expectancy = renewal.life_expectancy_months.with_noun("month", "months")
+        "The renewal on {renewal.certified} gives a life expectancy of {expectancy}."
+      }
+      :renewal_of_early_diagnosis(renewal) => {
+        early = "came before the first contract year was over"
+        "The renewal on {renewal.certified} is for a diagnosis that {early}."
+      }
+      :renewal_too_long(renewal) => {
+        gives = "gives {renewal.life_expectancy_months} months"
+        "The renewal on {renewal.certified} {gives}, which is more than {max_life_expectancy_months}."
+      }
+      :renewal_in_future(renewal) => "The renewal on {renewal.certified} is still in the future."
     }
   }
 }
@@ -116,7 +135,13 @@ pub fn decide(record: Record, as_of: Date) -> Decision {
     any finding in result.findings { subject_of(finding) == :certification }
   }
 
-  // They come in order, and so nothing has two.
+  // A renewal has a finding for each time that it's listed.
+  claim every renewal: Renewal {
+    result.findings.count(finding => subject_of(finding) == :renewal(renewal))
+      == renewals_of(record).count_of(renewal)
+  }
+
+  // They come in order, and so nothing else has two.
   claim is_in_order(result.findings)
 
   claim history.has_periods(result.free_periods, as_of, record.is_still_in(as_of))
@@ -147,6 +172,7 @@ pub fn decide(record: Record, as_of: Date) -> Decision {
 
   if record.certification is some(certification) {
     findings.push(judge_illness(record.issued, certification, as_of))
+    findings.append(judge_renewals(record.issued, certification, as_of))
   }
 
   free = free_days_of(record, as_of, elapsed, found)
@@ -169,20 +195,26 @@ internal fn free_days_of(
   periods: [Period],
   found: [Confinement],
 ) -> FreeDays {
-  FreeDays.new(periods, qualifying(record.issued, found), qualifying_diagnosis(record, as_of))
+  diagnosed = record.certification?.diagnosed
+  FreeDays.new(periods, qualifying(record.issued, found), diagnosed, illness_starts(record, as_of))
 }
 
 fn qualifying(issued: Date, found: [Confinement]) -> List<Confinement> {
   found.filter(each => judge_confinement(issued, each).qualifies())
 }
 
-fn qualifying_diagnosis(record: Record, as_of: Date) -> Date? {
-  claim (result is not none) == is_terminally_ill(record, as_of)
-  claim if result is some(date) { record.certification?.diagnosed == date }
+// The dates from which the illness makes twelve months free, in no particular order.
+fn illness_starts(record: Record, as_of: Date) -> List<Date> {
+  claim every date: Date { result.has(date) == is_illness_start(record, as_of, date) }
 
-  certification = try record.certification
-  if not judge_illness(record.issued, certification, as_of).qualifies() { return none }
-  certification.diagnosed
+  certification = record.certification else return []
+  diagnosed = certification.diagnosed
+  var starts = certification.renewals
+    .filter(renewal => judge_renewal(record.issued, diagnosed, renewal, as_of).qualifies())
+    .map(renewal => renewal.certified)
+
+  if judge_illness(record.issued, certification, as_of).qualifies() { starts.push(diagnosed) }
+  starts
 }
 
 fn judge_confinement(issued: Date, found: Confinement) -> Finding {
@@ -198,6 +230,29 @@ fn judge_illness(issued: Date, certification: Certification, as_of: Date) -> Fin
   if not is_after_first_year(issued, diagnosed) { return :diagnosis_too_early(diagnosed) }
   if months > max_life_expectancy_months { return :life_expectancy_too_long(months) }
   :illness_qualifies(diagnosed, months)
+}
+
+fn judge_renewals(issued: Date, certification: Certification, as_of: Date) -> List<Finding> {
+  in_order(certification.renewals)
+    .map(renewal => judge_renewal(issued, certification.diagnosed, renewal, as_of))
+}
+
+fn in_order(renewals: [Renewal]) -> List<Renewal> {
+  claim is_permutation(result, renewals)
+  claim result.sorted((a, b) => renewal_comes_before(a, b))
+
+  renewals.sorted_by(each => (each.certified.day_number(), each.life_expectancy_months))
+}
+
+// A renewal is of the same illness, so it can't get a diagnosis out of the first year.
+fn judge_renewal(issued: Date, diagnosed: Date, renewal: Renewal, as_of: Date) -> Finding {
+  if renewal.certified.is_after(as_of) { return :renewal_in_future(renewal) }
+  if not is_after_first_year(issued, diagnosed) { return :renewal_of_early_diagnosis(renewal) }
+  if renewal.life_expectancy_months > max_life_expectancy_months {
+    return :renewal_too_long(renewal)
+  }
+
+  :renewal_qualifies(renewal)
 }
 
 // The rules, for claims.
@@ -219,26 +274,56 @@ pub spec fn reaches_ninety_days(periods: [Period], began: Date, until: Date) -> 
 }
 
 pub spec fn is_terminally_ill(record: Record, as_of: Date) -> Bool {
+  is_qualifying_certification(record, as_of)
+    or any renewal in renewals_of(record) { is_qualifying_renewal(record, renewal, as_of) }
+}
+
+pub spec fn is_qualifying_certification(record: Record, as_of: Date) -> Bool {
   record.certification is some(certification)
     and certification.life_expectancy_months <= 12
     and past_first_year(record.issued, certification.diagnosed)
     and epoch_day(certification.diagnosed) <= epoch_day(as_of)
 }
 
+pub spec fn is_qualifying_renewal(record: Record, renewal: Renewal, as_of: Date) -> Bool {
+  renewal.life_expectancy_months <= 12
+    and was_diagnosed_after_first_year(record)
+    and epoch_day(renewal.certified) <= epoch_day(as_of)
+}
+
+pub spec fn was_diagnosed_after_first_year(record: Record) -> Bool {
+  record.certification is some(certification)
+    and past_first_year(record.issued, certification.diagnosed)
+}
+
+// This is the date of the diagnosis, and its certification qualifies, or of a renewal that does.
+pub spec fn is_illness_start(record: Record, as_of: Date, date: Date) -> Bool {
+  is_qualifying_certification(record, as_of) and record.certification?.diagnosed == date
+    or any renewal in renewals_of(record) {
+      is_qualifying_renewal(record, renewal, as_of) and renewal.certified == date
+    }
+}
+
 pub spec fn history_of(record: Record, periods: [Period], as_of: Date) -> History {
-  History { issued: record.issued, periods, diagnosed: qualifying_diagnosis(record, as_of) }
+  History {
+    issued: record.issued,
+    periods,
+    diagnosed: record.certification?.diagnosed,
+    illness_starts: illness_starts(record, as_of),
+  }
 }
 
 pub spec fn is_a_ground(finding: Finding) -> Bool {
   match finding {
-    :confinement_qualifies(_, _, _) | :illness_qualifies(_, _) => true
+    :confinement_qualifies(_, _, _) | :illness_qualifies(_, _) | :renewal_qualifies(_) => true
     :confinement_too_early(_) | :confinement_too_short(_, _) | :admission_in_future(_) => false
     :diagnosis_too_early(_) | :life_expectancy_too_long(_) | :diagnosis_in_future(_) => false
+    :renewal_of_early_diagnosis(_) | :renewal_too_long(_) | :renewal_in_future(_) => false
   }
 }
 
 // What a finding is about. A confinement is known by the day that it began.
-pub spec type Subject = confinement(Date) | future_stays | certification
+pub spec type Subject = confinement(Date) | future_stays | certification | renewal(Renewal)
 
 pub spec fn subject_of(finding: Finding) -> Subject {
   match finding {
@@ -248,16 +333,24 @@ pub spec fn subject_of(finding: Finding) -> Subject {
     :admission_in_future(_) => :future_stays
     :illness_qualifies(_, _) | :diagnosis_too_early(_) => :certification
     :life_expectancy_too_long(_) | :diagnosis_in_future(_) => :certification
+    :renewal_qualifies(renewal) | :renewal_of_early_diagnosis(renewal) => :renewal(renewal)
+    :renewal_too_long(renewal) | :renewal_in_future(renewal) => :renewal(renewal)
   }
 }
 
-// No subject comes before itself.
+// No subject comes before itself, except a renewal, which may be listed twice.
 pub spec fn comes_before(a: Subject, b: Subject) -> Bool {
   match a {
     :confinement(began) => b is not :confinement(other) or epoch_day(began) < epoch_day(other)
-    :future_stays => b is :certification
-    :certification => false
+    :future_stays => b is :certification | :renewal(_)
+    :certification => b is :renewal(_)
+    :renewal(renewal) => b is :renewal(other) and not renewal_comes_before(other, renewal)
   }
+}
+
+pub spec fn renewal_comes_before(a: Renewal, b: Renewal) -> Bool {
+  epoch_day(a.certified) < epoch_day(b.certified)
+    or a.certified == b.certified and a.life_expectancy_months < b.life_expectancy_months
 }
 
 pub spec fn is_in_order(findings: [Finding]) -> Bool {
@@ -281,7 +374,7 @@ pub spec fn is_true_of(finding: Finding, record: Record, periods: [Period], as_o
     :confinement_too_short(began, days) =>
       past_first_year(record.issued, began) and days < 90 and lasted(periods, began, days)
     :admission_in_future(admitted) => is_next_admission(record, as_of, admitted)
-    :illness_qualifies(diagnosed, months) => is_terminally_ill(record, as_of)
+    :illness_qualifies(diagnosed, months) => is_qualifying_certification(record, as_of)
       and record.certification?.diagnosed == diagnosed
       and record.certification?.life_expectancy_months == months
     :diagnosis_too_early(diagnosed) => record.certification?.diagnosed == diagnosed
@@ -294,6 +387,17 @@ pub spec fn is_true_of(finding: Finding, record: Record, periods: [Period], as_o
       and months > 12
     :diagnosis_in_future(diagnosed) =>
       record.certification?.diagnosed == diagnosed and epoch_day(diagnosed) > epoch_day(as_of)
+    :renewal_qualifies(renewal) =>
+      renewals_of(record).has(renewal) and is_qualifying_renewal(record, renewal, as_of)
+    :renewal_of_early_diagnosis(renewal) => renewals_of(record).has(renewal)
+      and epoch_day(renewal.certified) <= epoch_day(as_of)
+      and not was_diagnosed_after_first_year(record)
+    :renewal_too_long(renewal) => renewals_of(record).has(renewal)
+      and epoch_day(renewal.certified) <= epoch_day(as_of)
+      and was_diagnosed_after_first_year(record)
+      and renewal.life_expectancy_months > 12
+    :renewal_in_future(renewal) =>
+      renewals_of(record).has(renewal) and epoch_day(renewal.certified) > epoch_day(as_of)
   }
 }
 

@@ -33,14 +33,17 @@ pub type FreeDays {
 }
   claim is_joined(@confined) and is_joined(@all)
 
-// Takes all of the owner's periods, but only the confinements and the diagnosis that qualify.
+// Takes all of the owner's periods, but only the confinements that qualify. The illness makes
+// twelve months free from each of `illness_starts`.
 pub fn FreeDays.new(
   periods: [Period],
   take qualifying: List<Confinement>,
   diagnosed: Date?,
+  illness_starts: [Date],
 ) -> FreeDays {
   confined = joined(periods.filter_map(period => freed_by_stay(period, qualifying)))
-  all = if diagnosed is some(date) { joined(confined + [freed_by_illness(date)]) } else { confined }
+  ill = illness_starts.map(start => freed_by_illness(start))
+  all = if ill.is_empty() { confined } else { joined(confined + ill) }
   FreeDays { qualifying, diagnosed, confined, all }
 }
 
@@ -88,8 +91,8 @@ fn freed_by_stay(period: Period, qualifying: [Confinement]) -> Span? {
   }
 }
 
-fn freed_by_illness(diagnosed: Date) -> Span {
-  Span { from: diagnosed.day_number(), through: twelve_months_after(diagnosed).day_number() }
+fn freed_by_illness(start: Date) -> Span {
+  Span { from: start.day_number(), through: twelve_months_after(start).day_number() }
 }
 
 fn has_day(spans: [Span], date: Date) -> Bool {
@@ -119,8 +122,9 @@ fn latest_begun(found: [Confinement], date: Date) -> Confinement? {
 
 // The rules, for claims. They look at one day at a time.
 
-// What had happened by the date of a decision. `diagnosed` is none unless the illness qualifies.
-pub spec data History { issued: Date, periods: [Period], diagnosed: Date? }
+// What had happened by the date of a decision. `illness_starts` has the date of the diagnosis if
+// its certification qualifies, and that of each renewal that does.
+pub spec data History { issued: Date, periods: [Period], diagnosed: Date?, illness_starts: [Date] }
 
 // The confinement from `began` qualified, and had 90 days before this one. On this day the owner
 // was in one of its stays, or at most 90 days out of one.
@@ -139,7 +143,9 @@ pub spec fn History.is_free_for_confinement(self, day: Int) -> Bool {
 }
 
 pub spec fn History.is_free_for_illness(self, day: Int) -> Bool {
-  @diagnosed is some(date) and epoch_day(date) <= day <= epoch_day(twelve_months_after(date))
+  any start in @illness_starts {
+    epoch_day(start) <= day <= epoch_day(twelve_months_after(start))
+  }
 }
 
 pub spec fn History.is_free(self, day: Int) -> Bool {

@@ -8,7 +8,7 @@ import ./confinement { confinements, days_in_facility, includes, is_in_facility 
 import ./dates
 import ./decision { Finding, decide, history_of }
 import ./free_days
-import ./record { Record, Stay, covers, is_elapsed_part }
+import ./record { Certification, Record, Stay, covers, is_elapsed_part }
 
 // The harms that must never happen, in plain days and in terms of the record as it was written.
 
@@ -240,8 +240,8 @@ proof fn the_past_is_kept(record: Record, as_of: Date, later: Date) {
 // The harms to the insurer and to the owner, again in plain days and from the record as written.
 
 // A charge is never waived in the contract's first 365 days, or long after the ground for it. The
-// owner was in a facility that day or had left one in the 90 days before, or was diagnosed in
-// the 366.
+// owner was in a facility that day or had left one in the 90 days before, or was diagnosed or
+// given twelve months or less by a renewal in the 366.
 pub proof fn no_charge_is_waived_out_of_time(record: Record, as_of: Date, answer: Answer) {
   require decide(record, as_of).answers.has(answer), answer.ruling is :waived(_)
 
@@ -250,8 +250,7 @@ pub proof fn no_charge_is_waived_out_of_time(record: Record, as_of: Date, answer
   claim days_after_issue(record, answer.withdrawal.date) >= 365
   claim if answer.ruling is :waived(:confinement(_)) { is_in_or_just_out(record, day) }
   claim if answer.ruling is :waived(:illness(_)) {
-    record.certification is some(certification)
-      and 0 <= day - epoch_day(certification.diagnosed) <= 366
+    record.certification is some(certification) and was_lately_certified(certification, day)
   }
 
   if answer.ruling is :waived(:confinement(began)) {
@@ -263,6 +262,14 @@ pub proof fn no_charge_is_waived_out_of_time(record: Record, as_of: Date, answer
     dates.first_year_lasts_a_year(record.issued, diagnosed)
     dates.twelve_months_last_a_year(diagnosed, answer.withdrawal.date)
   }
+}
+
+spec fn was_lately_certified(certification: Certification, day: Int) -> Bool {
+  certification.life_expectancy_months <= 12
+      and 0 <= day - epoch_day(certification.diagnosed) <= 366
+    or any renewal in certification.renewals {
+      renewal.life_expectancy_months <= 12 and 0 <= day - epoch_day(renewal.certified) <= 366
+    }
 }
 
 spec fn is_in_or_just_out(record: Record, day: Int) -> Bool {
@@ -338,9 +345,10 @@ proof fn a_long_stay_frees(record: Record, as_of: Date, long: Stay, day: Int) {
   }
 }
 
-// Nor is an owner who qualifies by an illness charged in the 365 days after its diagnosis.
+// Nor is an owner whose certification qualifies charged in the 365 days after its diagnosis.
 pub proof fn an_illness_is_never_charged(record: Record, as_of: Date, answer: Answer) {
-  require decision.is_terminally_ill(record, as_of), decide(record, as_of).answers.has(answer)
+  require decision.is_qualifying_certification(record, as_of)
+  require decide(record, as_of).answers.has(answer)
   require record.certification is some(certification)
     and 0 <= epoch_day(answer.withdrawal.date) - epoch_day(certification.diagnosed) <= 365
 

@@ -116,6 +116,10 @@ pub spec fn is_written_as(record: Record, contents: [u8]) -> Bool {
   is_utf8(text) and json.means_strictly(text, record)
 }
 
+pub spec fn renewals_of(record: Record) -> [Renewal] {
+  if record.certification is some(certification) { certification.renewals } else { [] }
+}
+
 // The period is the stay, cut off at `as_of` if it hadn't ended by then.
 pub spec fn is_elapsed_part(period: Period, stay: Stay, as_of: Date) -> Bool {
   period.admitted == stay.admitted

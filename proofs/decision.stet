@@ -97,7 +97,8 @@ pub proof fn free_days_are_shared(
     of_a,
     of_b,
     qualifying(a.issued, found),
-    qualifying_diagnosis(a, as_of),
+    a.certification?.diagnosed,
+    illness_starts(a, as_of),
   )
 }
 
@@ -126,7 +127,7 @@ proof fn free_days_are_right(record: Record, as_of: Date, periods: [Period], fou
     a_confinement_that_frees_qualifies(history, found, began, day)
   }
 
-  free_days.new_is_right(history, periods, chosen)
+  free_days.new_is_right(history, periods, chosen, illness_starts(record, as_of))
 }
 
 proof fn a_confinement_that_frees_qualifies(
@@ -185,7 +186,7 @@ pub proof fn qualifying_frees_a_day(history: History, found: [Confinement]) {
   }
 
   claim if was_confined_long_enough(history.issued, history.periods)
-      or history.diagnosed is not none {
+      or not history.illness_starts.is_empty() {
     any day: time.DayNumber { history.is_free(day) }
   }
 

@@ -7,11 +7,13 @@ pub proof fn order_is_ignored(
   b: [Period],
   qualifying: List<Confinement>,
   diagnosed: Date?,
+  starts: [Date],
 ) {
   require every period in a { b.has(period) }
   require every period in b { a.has(period) }
 
-  claim FreeDays.new(a, qualifying, diagnosed) == FreeDays.new(b, qualifying, diagnosed)
+  claim FreeDays.new(a, qualifying, diagnosed, starts)
+    == FreeDays.new(b, qualifying, diagnosed, starts)
 
   of_a = a.filter_map(period => freed_by_stay(period, qualifying))
   of_b = b.filter_map(period => freed_by_stay(period, qualifying))
@@ -46,6 +48,7 @@ pub spec fn History.has_qualifying(self, qualifying: [Confinement]) -> Bool {
 pub spec fn FreeDays.is_right_for(self, history: History) -> Bool {
   history.has_qualifying(@qualifying)
     and @diagnosed == history.diagnosed
+    and (@diagnosed is not none or history.illness_starts.is_empty())
     and (every day: DayNumber {
       covers(@confined, day) == history.is_free_for_confinement(day)
     })
@@ -195,10 +198,16 @@ proof fn confined_days_are_right(history: History, qualifying: [Confinement], da
   }
 }
 
-pub proof fn new_is_right(history: History, periods: [Period], qualifying: List<Confinement>) {
+pub proof fn new_is_right(
+  history: History,
+  periods: [Period],
+  qualifying: List<Confinement>,
+  starts: [Date],
+) {
   require history.periods == periods, history.has_qualifying(qualifying)
+  require history.illness_starts == starts, history.diagnosed is not none or starts.is_empty()
 
-  claim FreeDays.new(periods, qualifying, history.diagnosed).is_right_for(history)
+  claim FreeDays.new(periods, qualifying, history.diagnosed, starts).is_right_for(history)
 
   freed = periods.filter_map(period => freed_by_stay(period, qualifying))
   prove every day: DayNumber { covers(freed, day) == history.is_free_for_confinement(day) } by {
@@ -236,7 +245,7 @@ pub proof fn latest_is_right(free: FreeDays, history: History, date: Date) {
 // Nothing in the history began after this date.
 pub spec fn History.stops_at(self, as_of: Date) -> Bool {
   (every period in @periods { epoch_day(period.discharged) <= epoch_day(as_of) })
-    and (@diagnosed is not some(date) or epoch_day(date) <= epoch_day(as_of))
+    and every start in @illness_starts { epoch_day(start) <= epoch_day(as_of) }
 }
 
 // So the days that are free after it run on from it, with no break.
@@ -331,7 +340,8 @@ pub proof fn histories_agree(a: History, b: History, last: Int) {
     is_kept(a.periods, b.periods, last),
     is_kept(b.periods, a.periods, last)
   require a.diagnosed == b.diagnosed
-    or a.diagnosed is none and b.diagnosed is some(date) and last < epoch_day(date)
+  require every start in a.illness_starts { b.illness_starts.has(start) }
+  require every start in b.illness_starts { a.illness_starts.has(start) or last < epoch_day(start) }
 
   claim agree_through(a, b, last)
 
