@@ -5,7 +5,7 @@ import time { Date }
 import ../answers { Answer, Ruling, Totals }
 import ../decision { Decision, Finding, decide }
 import ../free_days { FreePeriod }
-import ../record { Cents, Certification, Record, Stay, Withdrawal }
+import ../record { Cents, Certification, Record, Renewal, Stay, Withdrawal }
 import ../helpers { date }
 
 fn later(start: Date, days: Int) -> Date { start.plus_days(days) else panic("out of range") }
@@ -45,6 +45,20 @@ fn examine(record: Record, as_of: Date) -> Decision {
     } else {
       findings.push(:life_expectancy_too_long(months))
     }
+
+    by_months = certification.renewals.sorted_by(renewal => renewal.life_expectancy_months)
+    for renewal in by_months.sorted_by(each => each.certified) {
+      if renewal.certified > as_of {
+        findings.push(:renewal_in_future(renewal))
+      } else if diagnosed < anniversary {
+        findings.push(:renewal_of_early_diagnosis(renewal))
+      } else if renewal.life_expectancy_months <= 12 {
+        findings.push(:renewal_qualifies(renewal))
+        is_waived = true
+      } else {
+        findings.push(:renewal_too_long(renewal))
+      }
+    }
   }
 
   answers = answer_each(record, as_of, findings)
@@ -74,6 +88,8 @@ fn answer_each(record: Record, as_of: Date, findings: [Finding]) -> List<Answer>
       _ if day > as_of => :pending
       some(:confinement_qualifies(began, _, _)) => :waived(:confinement(began))
       some(:illness_qualifies(diagnosed, _)) => :waived(:illness(diagnosed))
+      some(:renewal_qualifies(_)) =>
+        :waived(:illness(record.certification?.diagnosed else panic("a renewal has a diagnosis")))
       else => :due(last_free_day)
     }
 
@@ -91,6 +107,10 @@ fn answer_each(record: Record, as_of: Date, findings: [Finding]) -> List<Answer>
 fn frees(finding: Finding, findings: [Finding], stays: [Stay], day: Date) -> Bool {
   if finding is :illness_qualifies(diagnosed, _) {
     return diagnosed <= day <= months_after(diagnosed, 12)
+  }
+
+  if finding is :renewal_qualifies(renewal) {
+    return renewal.certified <= day <= months_after(renewal.certified, 12)
   }
 
   :confinement_qualifies(began, ninetieth_day, _) = finding else return false
@@ -171,6 +191,8 @@ type Visits = List<(Gap, Length)> where it.size <= 6
 type IssueDay = Int where 0 <= it <= 1500
 type Start = early(u8) | about_a_year(Nudge) | late(u8)
 type Expectancy = Int where 0 <= it <= 15
+type Wait = same_day | days(u8) | about_a_year(Nudge) | late(u8) | about_the_decision(Nudge)
+type Renewals = List<(Wait, Expectancy)> where it.size <= 4
 
 data History {
   issue_day: IssueDay,
@@ -178,6 +200,7 @@ data History {
   visits: Visits,
   is_still_confined: Bool,
   illness: (Start, Expectancy)?,
+  renewals: Renewals,
   // How long before or after the last discharge the claim is decided.
   delay: i8,
 }
@@ -210,7 +233,18 @@ fn Start.after(self, issued: Date) -> Date {
   })
 }
 
-// Returns the record, with its stays shuffled, and the date to decide it as of.
+// The date of a renewal that follows a diagnosis or a renewal on `last`.
+fn Wait.after(self, last: Date, as_of: Date) -> Date {
+  match self {
+    :same_day => last
+    :days(days) => later(last, days)
+    :about_a_year(nudge) => later(last, 366 + nudge)
+    :late(days) => later(last, 370 + Int(days))
+    :about_the_decision(nudge) => max(last, later(as_of, nudge))
+  }
+}
+
+// Returns the record, with its stays and renewals shuffled, and the date to decide it as of.
 fn History.written(self, seed: u64) -> (Record, Date) {
   issued = later(date("2020-02-29"), @issue_day)
   var stays = List<Stay>(), day = @start.after(issued)
@@ -229,12 +263,18 @@ fn History.written(self, seed: u64) -> (Record, Date) {
 
   var rng = random.new(seed)
   rng.shuffle(edit stays)
-  certification = @illness.map(((start, months)) => Certification {
-    diagnosed: start.after(issued),
-    life_expectancy_months: months,
-  })
+  as_of = later(day, @delay)
+  (start, months) = @illness else return (Record { issued, stays }, as_of)
+  diagnosed = start.after(issued)
+  var renewals = List<Renewal>(), certified = diagnosed
+  for (wait, life_expectancy_months) in @renewals {
+    certified = wait.after(certified, as_of)
+    renewals.push(Renewal { certified, life_expectancy_months })
+  }
 
-  (Record { issued, stays, certification }, later(day, @delay))
+  rng.shuffle(edit renewals)
+  certification = Certification { diagnosed, life_expectancy_months: months, renewals }
+  (Record { issued, stays, certification }, as_of)
 }
 
 test "a decision agrees with a walk through the calendar" (history: History, seed: u64) {
@@ -260,6 +300,19 @@ fn with_withdrawals(record: Record, as_of: Date, more: [(Nudge, Cents)], seed: u
 test "so do its answers and totals" (history: History, more: List<(Nudge, Cents)>, seed: u64) {
   (written, as_of) = history.written(seed)
   record = with_withdrawals(written, as_of, more, seed)
+  expect decide(record, as_of) == examine(record, as_of)
+}
+
+// Most renewals that are drawn come after the history's own date of decision.
+test "they agree just after the last renewal" (
+  history: History,
+  illness: (Start, Expectancy),
+  seed: u64,
+) {
+  (written, last) = History { ..history, illness }.written(seed)
+  certification = written.certification else panic("the history has an illness")
+  as_of = later(certification.renewals.map(renewal => renewal.certified).max() else last, 30)
+  record = with_withdrawals(written, as_of, [], seed)
   expect decide(record, as_of) == examine(record, as_of)
 }
 
