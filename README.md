@@ -88,6 +88,9 @@ It prints this, and exits with 1 because one claim couldn't be decided:
       The charge of $1,250.00 on 2024-07-14 is waived for the confinement from 2024-01-01.
       The charge of $800.05 on 2024-07-15 is due. The last free day was 2024-07-14.
       The charge of $200.00 on 2027-02-01 is pending.
+    1007-renewed.json: Waived. The illness diagnosed on 2024-03-10 has a life expectancy of 9 months. The renewal on 2025-06-01 gives a life expectancy of 6 months. Withdrawals are free from 2024-03-10 through 2025-03-10, and from 2025-06-01 through 2026-06-01. Charges: $1,500.00 waived, $300.00 due, $0.00 pending.
+      The charge of $300.00 on 2025-05-31 is due. The last free day was 2025-03-10.
+      The charge of $1,500.00 on 2025-09-01 is waived for the illness diagnosed on 2024-03-10.
 
 ## What's proved
 The decision:

@@ -116,6 +116,35 @@ def a_long_record_answers_every_withdrawal(program, folder):
         assert answer == f"  The charge of $100,000,000.00 on {day(number)} is {ruling}.", answer
 
 
+# Every other year, the owner is certified 25 times on March 1, at 0 to 24 months. A charge falls on
+# the last free day after that, and on the next day.
+def a_long_record_has_every_renewal(program, folder):
+    years = range(2000, 9999, 2)
+    renewals = [{"certified": f"{year}-03-01", "life_expectancy_months": months}
+                for year in years for months in range(25)]
+    random.Random(3).shuffle(renewals)
+    certification = {"diagnosed": "1999-01-01", "life_expectancy_months": 18, "renewals": renewals}
+    withdrawals = [{"date": f"{year + 1}-03-0{day}", "charge_cents": 100}
+                   for year in years for day in [1, 2]]
+    record = {"issued": "1990-01-15", "certification": certification, "withdrawals": withdrawals}
+    (folder / "a.json").write_text(json.dumps(record))
+
+    code, (entry, *answers) = register(program, folder, as_of="9999-12-31")
+    short = ["0 months", "1 month"] + [f"{months} months" for months in range(2, 13)]
+    reasons = [f"The renewal on {year}-03-01 gives a life expectancy of {months}."
+               for year in years for months in short]
+    periods = [f"from {year}-03-01 through {year + 1}-03-01" for year in years]
+    assert code == 0
+    assert entry == (
+        f"a.json: Waived. {' '.join(reasons)} Withdrawals are free {', and '.join(periods)}."
+        " Charges: $4,000.00 waived, $4,000.00 due, $0.00 pending."
+    ), entry[:200] + entry[-200:]
+    for year, waived, due in zip(years, answers[::2], answers[1::2], strict=True):
+        charge = f"  The charge of $1.00 on {year + 1}-03"
+        assert waived == f"{charge}-01 is waived for the illness diagnosed on 1999-01-01.", waived
+        assert due == f"{charge}-02 is due. The last free day was {year + 1}-03-01.", due
+
+
 with tempfile.TemporaryDirectory() as top:
     built = pathlib.Path(top, "register")
     subprocess.run(["stet", "build", "demo/main.stet", "-o", built], check=True)
@@ -125,6 +154,7 @@ with tempfile.TemporaryDirectory() as top:
         a_large_folder_is_decided_in_order,
         a_long_record_counts_no_gap,
         a_long_record_answers_every_withdrawal,
+        a_long_record_has_every_renewal,
     ]:
         claims = pathlib.Path(top, check.__name__)
         claims.mkdir()
