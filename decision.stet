@@ -172,8 +172,16 @@ pub fn decide(record: Record, as_of: Date) -> Decision {
 
   if record.certification is some(certification) {
     findings.push(judge_illness(record.issued, certification, as_of))
-    findings.append(judge_renewals(record.issued, certification, as_of))
   }
+
+  renewed = judge_renewals(record, as_of)
+  proof each_renewal_is_reported(record, periods, as_of, renewed)
+  prove every finding in findings { is_true_of(finding, record, periods, as_of) }
+  prove findings.any(finding => is_a_ground(finding))
+    == (was_confined_long_enough(record.issued, periods)
+      or is_qualifying_certification(record, as_of))
+  proof renewals_come_last(findings, renewed)
+  findings.append(renewed)
 
   free = free_days_of(record, as_of, elapsed, found)
   proof free_days_are_right(record, as_of, elapsed, found)
@@ -232,9 +240,10 @@ fn judge_illness(issued: Date, certification: Certification, as_of: Date) -> Fin
   :illness_qualifies(diagnosed, months)
 }
 
-fn judge_renewals(issued: Date, certification: Certification, as_of: Date) -> List<Finding> {
+fn judge_renewals(record: Record, as_of: Date) -> List<Finding> {
+  certification = record.certification else return []
   in_order(certification.renewals)
-    .map(renewal => judge_renewal(issued, certification.diagnosed, renewal, as_of))
+    .map(renewal => judge_renewal(record.issued, certification.diagnosed, renewal, as_of))
 }
 
 fn in_order(renewals: [Renewal]) -> List<Renewal> {

@@ -8,7 +8,7 @@ import ./confinement { confinements, days_in_facility, includes, is_in_facility 
 import ./dates
 import ./decision { Finding, decide, history_of }
 import ./free_days
-import ./record { Certification, Record, Stay, covers, is_elapsed_part }
+import ./record { Certification, Record, Stay, covers, is_elapsed_part, renewals_of }
 
 // The harms that must never happen, in plain days and in terms of the record as it was written.
 
@@ -201,8 +201,7 @@ pub proof fn totals_add_up(record: Record, as_of: Date) {
   claim totals.waived_cents + totals.due_cents + totals.pending_cents
     == record.withdrawals.sum(withdrawal => withdrawal.charge_cents)
 
-  answered = decide(record, as_of).answers.map(answer => answer.withdrawal)
-  permutation_sum(answered, record.withdrawals, withdrawal => withdrawal.charge_cents)
+  answers.totals_are_the_charges(totals, decide(record, as_of).answers, record.withdrawals)
 }
 
 // Deciding on a later date never changes an answer that was waived or due, or the reason it gives.
@@ -260,7 +259,7 @@ pub proof fn no_charge_is_waived_out_of_time(record: Record, as_of: Date, answer
 
   if answer.ruling is :waived(:illness(diagnosed)) {
     dates.first_year_lasts_a_year(record.issued, diagnosed)
-    dates.twelve_months_last_a_year(diagnosed, answer.withdrawal.date)
+    an_ill_day_is_near_a_certification(record, as_of, answer.withdrawal.date)
   }
 }
 
@@ -270,6 +269,24 @@ spec fn was_lately_certified(certification: Certification, day: Int) -> Bool {
     or any renewal in certification.renewals {
       renewal.life_expectancy_months <= 12 and 0 <= day - epoch_day(renewal.certified) <= 366
     }
+}
+
+proof fn an_ill_day_is_near_a_certification(record: Record, as_of: Date, date: Date) {
+  spec history = history_of(record, record.periods(as_of), as_of)
+
+  claim if history.is_free_for_illness(epoch_day(date)) {
+    record.certification is some(certification)
+      and dates.past_first_year(record.issued, certification.diagnosed)
+      and epoch_day(certification.diagnosed) <= epoch_day(date)
+      and was_lately_certified(certification, epoch_day(date))
+  }
+
+  if history.illness_starts.first_where(
+    each => epoch_day(each) <= epoch_day(date) <= epoch_day(dates.twelve_months_after(each))
+  ) is some(start) {
+    prove decision.is_illness_start(record, as_of, start)
+    dates.twelve_months_last_a_year(start, date)
+  }
 }
 
 spec fn is_in_or_just_out(record: Record, day: Int) -> Bool {

@@ -66,3 +66,13 @@ pub proof fn withdrawals_line_up(a: [Answer], b: [Answer], withdrawals: [Withdra
 
   claim a.size == b.size and every i in 0..a.size { a[i].withdrawal == b[i].withdrawal }
 }
+
+pub proof fn totals_are_the_charges(totals: Totals, answers: [Answer], withdrawals: [Withdrawal]) {
+  require are_totals_of(totals, answers), answers_each(answers, withdrawals)
+
+  claim totals.waived_cents + totals.due_cents + totals.pending_cents
+    == withdrawals.sum(withdrawal => withdrawal.charge_cents)
+
+  answered = answers.map(answer => answer.withdrawal)
+  permutation_sum(answered, withdrawals, withdrawal => withdrawal.charge_cents)
+}

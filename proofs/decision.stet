@@ -79,6 +79,59 @@ proof fn each_confinement_is_reported(
   }
 }
 
+proof fn each_renewal_is_reported(
+  record: Record,
+  periods: [Period],
+  as_of: Date,
+  judged: [Finding],
+) {
+  require judged == judge_renewals(record, as_of)
+
+  claim every finding in judged {
+    subject_of(finding) is :renewal(_) and is_true_of(finding, record, periods, as_of)
+  }
+
+  claim judged.any(finding => is_a_ground(finding))
+    == any renewal in renewals_of(record) { is_qualifying_renewal(record, renewal, as_of) }
+
+  claim every renewal: Renewal {
+    judged.count(finding => subject_of(finding) == :renewal(renewal))
+      == renewals_of(record).count_of(renewal)
+  }
+
+  claim is_in_order(judged)
+
+  if record.certification is some(certification) {
+    sorted = in_order(certification.renewals)
+    prove judged.size == sorted.size
+    prove every i in 0..sorted.size {
+      subject_of(judged[i]) == :renewal(sorted[i])
+        and is_a_ground(judged[i]) == is_qualifying_renewal(record, sorted[i], as_of)
+    }
+
+    prove every renewal: Renewal {
+      judged.count(finding => subject_of(finding) == :renewal(renewal))
+        == certification.renewals.count_of(renewal)
+    } by {
+      prove judged.count(finding => subject_of(finding) == :renewal(renewal))
+        == sorted.count_of(renewal)
+      permutation_count_of(sorted, certification.renewals, renewal)
+    }
+  }
+}
+
+proof fn renewals_come_last(others: [Finding], renewed: [Finding]) {
+  require is_in_order(others), is_in_order(renewed)
+  require every finding in others { subject_of(finding) is not :renewal(_) }
+  require every finding in renewed { subject_of(finding) is :renewal(_) }
+
+  claim is_in_order(others + renewed)
+  claim every renewal: Renewal {
+    (others + renewed).count(finding => subject_of(finding) == :renewal(renewal))
+      == renewed.count(finding => subject_of(finding) == :renewal(renewal))
+  }
+}
+
 pub proof fn free_days_are_shared(
   a: Record,
   b: Record,
