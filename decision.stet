@@ -12,7 +12,7 @@ import ./confinement {
 }
 import ./dates { is_after_first_year, past_first_year }
 import ./free_days { FreeDays, FreePeriod, History }
-import ./record { Certification, Record, Renewal, renewals_of }
+import ./record { Certification, Record, Renewal, is_certified_alike, renewals_of }
 
 const max_life_expectancy_months = 12
 
@@ -212,8 +212,9 @@ fn qualifying(issued: Date, found: [Confinement]) -> List<Confinement> {
 }
 
 // The dates from which the illness makes twelve months free, in no particular order.
-fn illness_starts(record: Record, as_of: Date) -> List<Date> {
+internal fn illness_starts(record: Record, as_of: Date) -> List<Date> {
   claim every date: Date { result.has(date) == is_illness_start(record, as_of, date) }
+  claim result.is_empty() == not is_terminally_ill(record, as_of)
 
   certification = record.certification else return []
   diagnosed = certification.diagnosed

@@ -41,6 +41,11 @@ pub fn FreeDays.new(
   diagnosed: Date?,
   illness_starts: [Date],
 ) -> FreeDays {
+  claim every day: Int {
+    covers(result.all, day)
+      == (covers(result.confined, day) or is_in_a_free_year(illness_starts, day))
+  }
+
   confined = joined(periods.filter_map(period => freed_by_stay(period, qualifying)))
   ill = illness_starts.map(start => freed_by_illness(start))
   all = if ill.is_empty() { confined } else { joined(confined + ill) }
@@ -143,7 +148,11 @@ pub spec fn History.is_free_for_confinement(self, day: Int) -> Bool {
 }
 
 pub spec fn History.is_free_for_illness(self, day: Int) -> Bool {
-  any start in @illness_starts {
+  is_in_a_free_year(@illness_starts, day)
+}
+
+pub spec fn is_in_a_free_year(starts: [Date], day: Int) -> Bool {
+  any start in starts {
     epoch_day(start) <= day <= epoch_day(twelve_months_after(start))
   }
 }

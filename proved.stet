@@ -8,7 +8,9 @@ import ./confinement { confinements, days_in_facility, includes, is_in_facility 
 import ./dates
 import ./decision { Finding, decide, history_of }
 import ./free_days
-import ./record { Certification, Record, Stay, covers, is_elapsed_part, renewals_of }
+import ./record {
+  Certification, Record, Stay, covers, is_certified_alike, is_elapsed_part, renewals_of,
+}
 
 // The harms that must never happen, in plain days and in terms of the record as it was written.
 
@@ -164,11 +166,11 @@ proof fn begins_with_a_stay(record: Record, as_of: Date, began: Date) {
   claim any stay in record.stays { stay.admitted == began }
 }
 
-// The whole decision, with its findings, periods, answers and totals, depends only on which stays
-// and withdrawals a record lists. Their order makes no difference, and nor does listing a stay
-// twice.
+// The whole decision, with its findings, periods, answers and totals, depends only on which stays,
+// renewals and withdrawals a record lists. Their order makes no difference, and nor does listing a
+// stay twice.
 pub proof fn order_of_stays_is_ignored(a: Record, b: Record, as_of: Date) {
-  require a.issued == b.issued, a.certification == b.certification
+  require is_certified_alike(a, b), is_permutation(renewals_of(a), renewals_of(b))
   require every stay in a.stays { b.stays.has(stay) }
   require every stay in b.stays { a.stays.has(stay) }
   require is_permutation(a.withdrawals, b.withdrawals)
@@ -176,6 +178,7 @@ pub proof fn order_of_stays_is_ignored(a: Record, b: Record, as_of: Date) {
   claim decide(a, as_of) == decide(b, as_of)
 
   confinement.order_is_ignored(a.periods(as_of), b.periods(as_of))
+  decision.renewal_findings_are_shared(a, b, as_of)
 
   prove a.next_admission(as_of) == b.next_admission(as_of)
   prove a.is_still_in(as_of) == b.is_still_in(as_of)
@@ -372,6 +375,17 @@ pub proof fn an_illness_is_never_charged(record: Record, as_of: Date, answer: An
   claim answer.ruling is not :due(_)
 
   if record.certification is some(certification) {
-    dates.twelve_months_last_a_year(certification.diagnosed, answer.withdrawal.date)
+    a_start_frees_a_year(record, as_of, certification.diagnosed, answer.withdrawal.date)
   }
+}
+
+proof fn a_start_frees_a_year(record: Record, as_of: Date, start: Date, date: Date) {
+  require decision.is_illness_start(record, as_of, start)
+  require 0 <= epoch_day(date) - epoch_day(start) <= 365
+
+  claim free_days.is_in_a_free_year(decision.illness_starts(record, as_of), epoch_day(date))
+
+  prove decision.illness_starts(record, as_of).has(start)
+
+  dates.twelve_months_last_a_year(start, date)
 }

@@ -120,6 +120,13 @@ pub spec fn renewals_of(record: Record) -> [Renewal] {
   if record.certification is some(certification) { certification.renewals } else { [] }
 }
 
+// The two records have the same issue date and the same certification, apart from its renewals.
+pub spec fn is_certified_alike(a: Record, b: Record) -> Bool {
+  a.issued == b.issued
+    and a.certification?.diagnosed == b.certification?.diagnosed
+    and a.certification?.life_expectancy_months == b.certification?.life_expectancy_months
+}
+
 // The period is the stay, cut off at `as_of` if it hadn't ended by then.
 pub spec fn is_elapsed_part(period: Period, stay: Stay, as_of: Date) -> Bool {
   period.admitted == stay.admitted
@@ -193,4 +200,21 @@ pub proof fn other_charges_are_accepted(date: Date, charge_cents: Int) {
   require 0 <= charge_cents <= 10_000_000_000
 
   claim Withdrawal { date, charge_cents }.charge_cents == charge_cents
+}
+
+// No renewal comes before its diagnosis, and none has a life expectancy below 0.
+pub proof fn every_renewal_is_believable(certification: Certification) {
+  claim every renewal in certification.renewals {
+    epoch_day(certification.diagnosed) <= epoch_day(renewal.certified)
+      and 0 <= renewal.life_expectancy_months
+  }
+}
+
+// And nothing else about its renewals, such as their order, keeps a certification from being made.
+pub proof fn other_renewals_are_accepted(certification: Certification, renewals: List<Renewal>) {
+  require every renewal in renewals {
+    epoch_day(certification.diagnosed) <= epoch_day(renewal.certified)
+  }
+
+  claim Certification { ..certification, renewals }.renewals == renewals
 }

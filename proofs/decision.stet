@@ -132,6 +132,20 @@ proof fn renewals_come_last(others: [Finding], renewed: [Finding]) {
   }
 }
 
+pub proof fn renewal_findings_are_shared(a: Record, b: Record, as_of: Date) {
+  require is_certified_alike(a, b), is_permutation(renewals_of(a), renewals_of(b))
+
+  claim judge_renewals(a, as_of) == judge_renewals(b, as_of)
+
+  if a.certification is some(of_a) and b.certification is some(of_b) {
+    permutation_sorted(
+      in_order(of_a.renewals),
+      in_order(of_b.renewals),
+      (x, y) => renewal_comes_before(x, y),
+    )
+  }
+}
+
 pub proof fn free_days_are_shared(
   a: Record,
   b: Record,
@@ -140,11 +154,17 @@ pub proof fn free_days_are_shared(
   of_b: [Period],
   found: [Confinement],
 ) {
-  require a.issued == b.issued, a.certification == b.certification
+  require is_certified_alike(a, b), is_permutation(renewals_of(a), renewals_of(b))
   require every period in of_a { of_b.has(period) }
   require every period in of_b { of_a.has(period) }
 
   claim free_days_of(a, as_of, of_a, found) == free_days_of(b, as_of, of_b, found)
+
+  prove every renewal in renewals_of(a) { renewals_of(b).has(renewal) }
+  prove every renewal in renewals_of(b) { renewals_of(a).has(renewal) }
+  prove every date: Date {
+    is_illness_start(a, as_of, date) == is_illness_start(b, as_of, date)
+  }
 
   free_days.order_is_ignored(
     of_a,
@@ -152,6 +172,7 @@ pub proof fn free_days_are_shared(
     qualifying(a.issued, found),
     a.certification?.diagnosed,
     illness_starts(a, as_of),
+    illness_starts(b, as_of),
   )
 }
 
@@ -248,4 +269,6 @@ pub proof fn qualifying_frees_a_day(history: History, found: [Confinement]) {
       is some(whole) {
     free_days.its_last_day_is_free(history, whole)
   }
+
+  if history.illness_starts.first() is some(start) { prove history.is_free(start.day_number()) }
 }

@@ -1,4 +1,5 @@
-// Why the spans have just the days that are free, in whatever order the periods come.
+// Why the spans have just the days that are free, in whatever order the periods and the
+// renewals come.
 
 part of free_days
 
@@ -7,13 +8,16 @@ pub proof fn order_is_ignored(
   b: [Period],
   qualifying: List<Confinement>,
   diagnosed: Date?,
-  starts: [Date],
+  a_starts: [Date],
+  b_starts: [Date],
 ) {
   require every period in a { b.has(period) }
   require every period in b { a.has(period) }
+  require every start in a_starts { b_starts.has(start) }
+  require every start in b_starts { a_starts.has(start) }
 
-  claim FreeDays.new(a, qualifying, diagnosed, starts)
-    == FreeDays.new(b, qualifying, diagnosed, starts)
+  claim FreeDays.new(a, qualifying, diagnosed, a_starts)
+    == FreeDays.new(b, qualifying, diagnosed, b_starts)
 
   of_a = a.filter_map(period => freed_by_stay(period, qualifying))
   of_b = b.filter_map(period => freed_by_stay(period, qualifying))
@@ -22,6 +26,16 @@ pub proof fn order_is_ignored(
   prove every span in of_a { of_b.has(span) }
   prove every span in of_b { of_a.has(span) }
   spans.same_days_same_spans(joined(of_a), joined(of_b))
+
+  // The same goes for the illness.
+  free_a = FreeDays.new(a, qualifying, diagnosed, a_starts)
+  free_b = FreeDays.new(b, qualifying, diagnosed, b_starts)
+  prove free_a.confined == free_b.confined
+  prove every day: Int {
+    is_in_a_free_year(a_starts, day) == is_in_a_free_year(b_starts, day)
+  }
+
+  spans.same_days_same_spans(free_a.all, free_b.all)
 }
 
 pub spec fn are_apart(found: [Confinement]) -> Bool {
