@@ -9,7 +9,7 @@ import ./dates
 import ./decision { Finding, decide, history_of }
 import ./free_days
 import ./record {
-  Certification, Record, Stay, covers, is_certified_alike, is_elapsed_part, renewals_of,
+  Certification, Record, Renewal, Stay, covers, is_certified_alike, is_elapsed_part, renewals_of,
 }
 
 // The harms that must never happen, in plain days and in terms of the record as it was written.
@@ -117,7 +117,7 @@ pub proof fn no_false_hope_for_the_first_year(record: Record, as_of: Date, findi
   require decide(record, as_of).findings.has(finding)
 
   claim if finding is :confinement_too_short(began, _) { days_after_issue(record, began) >= 365 }
-  claim if finding is :life_expectancy_too_long(_) {
+  claim if finding is :life_expectancy_too_long(_) | :renewal_too_long(_) {
     record.certification is some(certification)
       and days_after_issue(record, certification.diagnosed) >= 365
   }
@@ -228,7 +228,7 @@ pub proof fn a_settled_answer_never_changes(record: Record, as_of: Date, later: 
   prove every i in 0..first.size {
     if first[i].ruling is not :pending { first[i] == second[i] }
   } by {
-    answers.settled_answers_agree(first[i], second[i], a, b, as_of, later)
+    answers.settled_answers_agree(first[i], second[i], a, b, as_of, later, epoch_day(as_of))
   }
 }
 
@@ -252,7 +252,9 @@ pub proof fn no_charge_is_waived_out_of_time(record: Record, as_of: Date, answer
   claim days_after_issue(record, answer.withdrawal.date) >= 365
   claim if answer.ruling is :waived(:confinement(_)) { is_in_or_just_out(record, day) }
   claim if answer.ruling is :waived(:illness(_)) {
-    record.certification is some(certification) and was_lately_certified(certification, day)
+    record.certification is some(certification)
+      and days_after_issue(record, certification.diagnosed) >= 365
+      and was_lately_certified(certification, day)
   }
 
   if answer.ruling is :waived(:confinement(began)) {
@@ -379,6 +381,29 @@ pub proof fn an_illness_is_never_charged(record: Record, as_of: Date, answer: An
   }
 }
 
+// Nor in the 365 days from a renewal of twelve months or less, whatever the certification gave, if
+// the diagnosis came after the first year.
+pub proof fn a_renewal_is_never_charged(
+  record: Record,
+  as_of: Date,
+  renewal: Renewal,
+  answer: Answer,
+) {
+  require record.certification is some(certification)
+    and days_after_issue(record, certification.diagnosed) >= 366
+  require renewals_of(record).has(renewal), renewal.life_expectancy_months <= 12
+  require 0 <= epoch_day(answer.withdrawal.date) - epoch_day(renewal.certified) <= 365
+  require decide(record, as_of).answers.has(answer)
+
+  claim answer.ruling is not :due(_)
+
+  if record.certification is some(certification)
+      and epoch_day(answer.withdrawal.date) <= epoch_day(as_of) {
+    dates.first_year_lasts_a_year(record.issued, certification.diagnosed)
+    a_start_frees_a_year(record, as_of, renewal.certified, answer.withdrawal.date)
+  }
+}
+
 proof fn a_start_frees_a_year(record: Record, as_of: Date, start: Date, date: Date) {
   require decision.is_illness_start(record, as_of, start)
   require 0 <= epoch_day(date) - epoch_day(start) <= 365
@@ -388,4 +413,85 @@ proof fn a_start_frees_a_year(record: Record, as_of: Date, start: Date, date: Da
   prove decision.illness_starts(record, as_of).has(start)
 
   dates.twelve_months_last_a_year(start, date)
+}
+
+// `renewed` is the record with any number of renewals added, anywhere in its list.
+spec fn adds_renewals(record: Record, renewed: Record) -> Bool {
+  is_certified_alike(record, renewed)
+    and record.stays == renewed.stays
+    and record.withdrawals == renewed.withdrawals
+    and every renewal in renewals_of(record) { renewals_of(renewed).has(renewal) }
+}
+
+// Each renewal that was added is dated after `date`.
+spec fn adds_none_by(record: Record, renewed: Record, date: Date) -> Bool {
+  every renewal in renewals_of(renewed) {
+    renewals_of(record).has(renewal) or epoch_day(date) < epoch_day(renewal.certified)
+  }
+}
+
+// A renewal never takes a free day away, whatever its date or its months.
+pub proof fn a_renewal_takes_no_free_day(
+  record: Record,
+  renewed: Record,
+  as_of: Date,
+  day: time.DayNumber,
+) {
+  require adds_renewals(record, renewed)
+
+  claim if any period in decide(record, as_of).free_periods { period.has(day) } {
+    any period in decide(renewed, as_of).free_periods { period.has(day) }
+  }
+
+  a = history_of(record, record.periods(as_of), as_of)
+  b = history_of(renewed, renewed.periods(as_of), as_of)
+  starts_are_kept(record, renewed, as_of)
+  prove a.periods == b.periods and record.is_still_in(as_of) == renewed.is_still_in(as_of)
+  prove a.is_free_for_confinement(day) == b.is_free_for_confinement(day)
+  prove a.is_free_for_confinement(epoch_day(as_of)) == b.is_free_for_confinement(epoch_day(as_of))
+  prove if a.is_free(day) { b.is_free(day) }
+}
+
+// Nor does it change the answer for a withdrawal before its date, or the reason that it gives.
+pub proof fn a_renewal_changes_no_earlier_answer(record: Record, renewed: Record, as_of: Date) {
+  require adds_renewals(record, renewed)
+
+  spec first = decide(record, as_of).answers
+  spec second = decide(renewed, as_of).answers
+
+  claim first.size == second.size and every i in 0..first.size {
+    if adds_none_by(record, renewed, first[i].withdrawal.date) { first[i] == second[i] }
+  }
+
+  a = history_of(record, record.periods(as_of), as_of)
+  b = history_of(renewed, renewed.periods(as_of), as_of)
+  starts_are_kept(record, renewed, as_of)
+  prove a.periods == b.periods
+  answers.withdrawals_line_up(first, second, record.withdrawals)
+  prove every i in 0..first.size {
+    if adds_none_by(record, renewed, first[i].withdrawal.date) { first[i] == second[i] }
+  } by {
+    date = first[i].withdrawal.date
+    if adds_none_by(record, renewed, date) and first[i].ruling is not :pending {
+      added_starts_are_later(record, renewed, as_of, date)
+      free_days.histories_agree(a, b, epoch_day(date))
+      answers.settled_answers_agree(first[i], second[i], a, b, as_of, as_of, epoch_day(date))
+    }
+  }
+}
+
+proof fn starts_are_kept(record: Record, renewed: Record, as_of: Date) {
+  require adds_renewals(record, renewed)
+
+  claim every start in decision.illness_starts(record, as_of) {
+    decision.illness_starts(renewed, as_of).has(start)
+  }
+}
+
+proof fn added_starts_are_later(record: Record, renewed: Record, as_of: Date, date: Date) {
+  require is_certified_alike(record, renewed), adds_none_by(record, renewed, date)
+
+  claim every start in decision.illness_starts(renewed, as_of) {
+    decision.illness_starts(record, as_of).has(start) or epoch_day(date) < epoch_day(start)
+  }
 }

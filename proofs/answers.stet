@@ -42,9 +42,11 @@ pub proof fn settled_answers_agree(
   b: History,
   as_of: Date,
   later: Date,
+  last: Int,
 ) {
   require first.withdrawal == second.withdrawal, first.ruling is not :pending
-  require epoch_day(as_of) <= epoch_day(later), free_days.agree_through(a, b, epoch_day(as_of))
+  require epoch_day(as_of) <= epoch_day(later)
+  require epoch_day(first.withdrawal.date) <= last, free_days.agree_through(a, b, last)
   require is_right_answer(first, a, as_of), is_right_answer(second, b, later)
 
   claim first == second
@@ -57,8 +59,10 @@ pub proof fn settled_answers_agree(
     time.epoch_day_round_trip(y)
   }
 
-  if first.ruling is :due(some(x)) { time.epoch_day_round_trip(x) }
-  if second.ruling is :due(some(y)) { time.epoch_day_round_trip(y) }
+  prove a.is_free(day) == b.is_free(day)
+  if first.ruling is :due(x) and second.ruling is :due(y) {
+    free_days.latest_free_days_agree(a, b, last, first.withdrawal.date, x, y)
+  }
 }
 
 pub proof fn withdrawals_line_up(a: [Answer], b: [Answer], withdrawals: [Withdrawal]) {

@@ -349,6 +349,30 @@ pub spec fn agree_through(a: History, b: History, last: Int) -> Bool {
   }
 }
 
+pub proof fn latest_free_days_agree(
+  a: History,
+  b: History,
+  last: Int,
+  date: Date,
+  x: Date?,
+  y: Date?,
+) {
+  require epoch_day(date) <= last, agree_through(a, b, last)
+  require a.is_latest_free_day(x, date), b.is_latest_free_day(y, date)
+
+  claim x == y
+
+  if x is some(found) {
+    prove b.is_free(found.day_number())
+    time.epoch_day_round_trip(found)
+  }
+
+  if y is some(found) {
+    prove a.is_free(found.day_number())
+    time.epoch_day_round_trip(found)
+  }
+}
+
 pub proof fn histories_agree(a: History, b: History, last: Int) {
   require a.issued == b.issued,
     is_kept(a.periods, b.periods, last),
