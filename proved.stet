@@ -358,7 +358,6 @@ proof fn a_long_stay_frees(record: Record, as_of: Date, long: Stay, day: Int) {
 
   claim if confinements(periods) returns _ { history.is_free_for_confinement(day) }
 
-  prove any each in periods { is_elapsed_part(each, long, as_of) }
   if periods.first_where(each => is_elapsed_part(each, long, as_of)) is some(period)
       and confinements(periods).first_where(each => includes(each, period)) is some(whole) {
     begins_with_a_stay(record, as_of, whole.began)

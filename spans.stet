@@ -20,11 +20,12 @@ pub fn joined(take spans: List<Span>) -> List<Span> {
     invariant is_joined(finished + [current])
     invariant every later in spans[at..] { current.from <= later.from }
 
-    // No day is lost, and none is added.
+    // No day is lost.
     invariant every day: Int {
       if covers(spans[..at], day) { covers(finished, day) or current.has(day) }
     }
 
+    // And none is added.
     invariant every day: Int {
       if covers(finished, day) or current.has(day) { covers(spans, day) }
     }

@@ -22,6 +22,8 @@ pub proof fn answers_are_right(
     )
   } by {
     free_days.ground_is_right(free, history, withdrawal.date)
+
+    // A charge that's due gives the last free day.
     free_days.latest_is_right(free, history, withdrawal.date)
   }
 }
@@ -55,11 +57,8 @@ pub proof fn settled_answers_agree(
   if first.ruling is :waived(:confinement(x)) and second.ruling is :waived(:confinement(y)) {
     free_days.none_frees_before(b, x, y, day)
     free_days.none_frees_before(b, y, x, day)
-    time.epoch_day_round_trip(x)
-    time.epoch_day_round_trip(y)
   }
 
-  prove a.is_free(day) == b.is_free(day)
   if first.ruling is :due(x) and second.ruling is :due(y) {
     free_days.latest_free_days_agree(a, b, last, first.withdrawal.date, x, y)
   }

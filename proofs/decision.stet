@@ -112,10 +112,6 @@ proof fn each_renewal_is_reported(
     prove every renewal: Renewal {
       judged.count(finding => subject_of(finding) == :renewal(renewal))
         == certification.renewals.count_of(renewal)
-    } by {
-      prove judged.count(finding => subject_of(finding) == :renewal(renewal))
-        == sorted.count_of(renewal)
-      permutation_count_of(sorted, certification.renewals, renewal)
     }
   }
 }
@@ -160,8 +156,6 @@ pub proof fn free_days_are_shared(
 
   claim free_days_of(a, as_of, of_a, found) == free_days_of(b, as_of, of_b, found)
 
-  prove every renewal in renewals_of(a) { renewals_of(b).has(renewal) }
-  prove every renewal in renewals_of(b) { renewals_of(a).has(renewal) }
   prove every date: Date {
     is_illness_start(a, as_of, date) == is_illness_start(b, as_of, date)
   }
@@ -247,8 +241,10 @@ pub proof fn a_free_day_has_qualified(history: History, found: [Confinement], da
 
   qualifying_is_found(history.issued, history.periods, found)
   if history.periods.first_where(each => history.confinement_frees(each.admitted, day))
-      is some(first) {
-    a_confinement_that_frees_qualifies(history, found, first.admitted, day)
+        is some(first)
+      and found.first_where(each => includes(each, first)) is some(whole) {
+    begins_its_confinement(history.periods, whole, first)
+    free_days.a_free_day_has_a_stay(history, whole, day)
   }
 }
 

@@ -245,7 +245,6 @@ pub proof fn ground_is_right(free: FreeDays, history: History, date: Date) {
     if latest_begun(free.qualifying, date) is some(latest)
         and history.periods.first_where(each => each.admitted == latest.began) is some(later) {
       free_days_end_first(history.periods, whole, later)
-      prove latest.began == whole.began
     }
   }
 }
@@ -271,7 +270,6 @@ proof fn no_free_day_begins_later(history: History, as_of: Date, day: Int) {
   periods = history.periods
   if periods.first_where(each => history.confinement_frees(each.admitted, day)) is some(first) {
     prove days_in_facility(periods, day - 1, day) == 0
-    confinement.days_add_up(periods, epoch_day(first.admitted), day - 1, day)
     prove history.confinement_frees(first.admitted, day - 1)
   }
 }
