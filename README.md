@@ -2,12 +2,13 @@
 A Stet package that decides whether a deferred annuity's surrender charge is waived. Hand it a folder of claim records, and it gives each claim's decision, with the reasons, the qualifying dates, the days on which withdrawals are free, and an answer for each withdrawal. Either of two grounds is enough to qualify:
 
 - **Nursing confinement** that began after the first contract year and has reached 90 days. A readmission within six months of a discharge continues the same confinement, but the gap isn't counted. The day of admission counts, and the day of discharge doesn't.
-- **Terminal illness** that was diagnosed after the first contract year, with a certified life expectancy of twelve months or less.
+- **Terminal illness** that was diagnosed after the first contract year, with a certified life expectancy of twelve months or less. That may come from the certification, or from a physician's later renewal of it. No renewal qualifies a diagnosis from the first year.
 
 **It's the answers that settle the money, and not the verdict.** "Waived" only means that the owner has qualified at some time, which may be long ago. A charge is waived only if its withdrawal falls on a free day:
 
 - A confinement that qualifies makes days free from the day after its ninetieth. From then on, a day is free if the owner is in a facility in that confinement, or it's at most 90 days after one of its discharges. So a long bridged gap has days that aren't free, and the readmission is free at once.
-- An illness that qualifies makes days free from its diagnosis through twelve calendar months later.
+- A certification that qualifies makes days free from its diagnosis through twelve calendar months later.
+- A renewal that qualifies makes days free from its own date through twelve calendar months later. A late one doesn't fill the gap before it, and one that's after the date of the decision doesn't count yet.
 
 NOTES.md says how the edge cases are decided.
 
@@ -39,11 +40,11 @@ fn main() {
 | `decide(record, as_of)` | Decides a `Record` that you already have. Building one in code that breaks the rules below is a panic. To read one from JSON yourself, use `json.decode_strict`, since `json.decode` skips a misspelled `discharged` and leaves the owner confined. |
 | `Entry` | The `file`'s name and its `outcome`. Print the whole entry, which quotes a misleading name. `file` is the name as it stands, line breaks and all. |
 | `Decision` | `is_waived`, the `findings`, the `free_periods`, the `answers` and the `totals`. It prints on one line, as a verdict with its reasons, then any periods, and then the totals if there are withdrawals. |
-| `Finding` | Why one confinement or certification does or doesn't qualify, such as `:confinement_qualifies(began, ninetieth_day, days)`. decision.stet lists the cases. |
+| `Finding` | Why one confinement, certification or renewal does or doesn't qualify, such as `:confinement_qualifies(began, ninetieth_day, days)`. decision.stet lists the cases. |
 | `FreePeriod` | The days `from` one date `through` another, both included. Periods come earliest first, and those that overlap or touch are joined. The last may end after `as_of`. Its `through` is none if the owner is still in a facility on `as_of`, in a confinement that qualifies, even if a later discharge is on record. |
 | `Answer` | A `withdrawal` and its `ruling`. Answers are in order of date and then of charge, and each can be printed by itself. |
 | `Ruling` | `:pending` if the withdrawal is after `as_of`, `:waived(ground)` if it's on a free day, and otherwise `:due(last_free_day)`, where that's none if the owner hadn't qualified by then. |
-| `Ground` | `:confinement(began)` or `:illness(diagnosed)`. It's the confinement if both apply. |
+| `Ground` | `:confinement(began)` or `:illness(diagnosed)`. It's the confinement if both apply. A day that a renewal frees has the date of the diagnosis too. |
 | `Totals` | `waived_cents`, `due_cents` and `pending_cents`. Each is an exact `i128`. |
 
 `as_of` is the date of the decision. Only the days before it count toward the 90, so an owner who is still in a facility can be denied today and qualify next month. A withdrawal on that date is answered, and a later one is pending. The example takes today's date in UTC, which on an American evening is already tomorrow, so pass your own business date if that matters.
@@ -58,16 +59,21 @@ Each claim is one JSON file, and is known by the file's name.
     { "admitted": "2025-01-01", "discharged": "2025-03-01" },
     { "admitted": "2025-08-20" }
   ],
-  "certification": { "diagnosed": "2025-09-02", "life_expectancy_months": 9 },
+  "certification": {
+    "diagnosed": "2025-09-02",
+    "life_expectancy_months": 9,
+    "renewals": [{ "certified": "2026-08-15", "life_expectancy_months": 6 }]
+  },
   "withdrawals": [{ "date": "2025-10-15", "charge_cents": 20000 }]
 }
 ```
 
-`stays`, `certification` and `withdrawals` are optional. Stays and withdrawals may come in any order, and stays with discharges may overlap.
+`stays`, `certification`, `renewals` and `withdrawals` are optional. Stays, renewals and withdrawals may come in any order, and stays with discharges may overlap.
 
 - Leave out `discharged` while the owner is still there. Then no other stay can be admitted or discharged on a later day than that stay's admission. A transfer on the day of a discharge is fine, but one whose dates overlap is refused until it has its discharge, since it looks like one stay entered twice.
 - A discharge can't come before its admission, or more than 10,000 days (about 27 years) after it, so don't write 9999-12-31 for "unknown". A wrong date within that limit is still believed, even if it's after `as_of`. A stay with no discharge has no limit on its length.
 - The life expectancy is in whole months, so round a fraction up.
+- A renewal needs both fields, and its date can't be before the diagnosis. Two that look alike are two renewals.
 - A withdrawal needs both fields. Its date can't be before the contract was issued, and its charge is a whole number of cents from 0 to 10,000,000,000, written with no point or exponent. Two that look alike are two withdrawals.
 
 A record that breaks these rules, or has an unknown field, is `:invalid`, whatever `as_of` is and whatever else it holds. It's neither waived nor denied.
@@ -98,26 +104,29 @@ The decision:
 - A confinement's days are exactly the days in a facility, each counted once, and never a gap.
 - A readmission continues a confinement exactly when it's within six calendar months of a discharge.
 - A confinement or a diagnosis qualifies only if it began on or after the first anniversary. In plain days, a waiver for confinement takes 90 different days in a facility, all before `as_of`, and none in the contract's first 365 days.
-- A decision, with its findings, periods, answers and totals, is the same however a record's stays are ordered or repeated, and however its withdrawals are ordered.
+- A decision, with its findings, periods, answers and totals, is the same however a record's stays are ordered or repeated, and however its renewals and its withdrawals are ordered.
 
 The money:
 - A charge is pending exactly when its withdrawal is after `as_of`. Otherwise it's waived exactly when it's on a free day. Its ground, or its last free day, is the right one.
 - Each withdrawal has exactly one answer, in order of date and then of charge. Each total is the sum of its answers' charges, and the three add up to the record's charges.
 - Deciding the same record on a later date never changes an answer that was waived or due.
+- Adding renewals to a record never takes a day out of its free periods, and never changes the answer for a withdrawal that's before all of those added.
 - The periods are in order, no two overlap or touch, and they have exactly the free days. The last has no end exactly when the owner is in a facility on `as_of` and a confinement makes that day free, and then it has every later day too.
 - A waived claim has a free period. A denied one has none, and has no charge waived.
-- In plain days, no charge is waived in the contract's first 365 days. One that's waived for confinement falls in a stay or at most 90 days after a discharge, and one for illness at most 366 days after the diagnosis.
-- No charge is due in the 365 days from a diagnosis that qualifies. If every admission is at least 366 days after the issue, none is due from the 91st day of a stay of 90 days or more through 90 days after its discharge.
+- In plain days, no charge is waived in the contract's first 365 days. One that's waived for confinement falls in a stay or at most 90 days after a discharge, and one for illness at most 366 days after a diagnosis or a renewal that gave twelve months or less. None is waived for a diagnosis from those first 365 days, however it's renewed.
+- No charge is due in the 365 days from a diagnosis whose certification qualifies. If the diagnosis is at least 366 days after the issue, none is due in the 365 days from a renewal of twelve months or less. If every admission is at least 366 days after the issue, none is due from the 91st day of a stay of 90 days or more through 90 days after its discharge.
 
 Its reasons:
-- Each confinement has exactly one finding, earliest first. Then there's one for the stays after `as_of`, if there are any, and then one for the certification, if there is one. Their dates and day counts are true of the record.
+- Each confinement has exactly one finding, earliest first. Then there's one for the stays after `as_of`, if there are any, then one for the certification, if there is one, and then one for each renewal, in order of date and then of months. Their dates, months and day counts are true of the record.
 - A confinement or a diagnosis from the first year is reported as too early, and never as too short or for its life expectancy. One that's after `as_of` is reported as still in the future.
+- A renewal that's after `as_of` is reported as still in the future. Any other of a diagnosis from the first year is reported as that, and never for its life expectancy.
 - A printed decision begins with "Waived." if `is_waived`, and otherwise with "Denied." A printed entry has that word right after its name, or "Not decided." if it has no decision.
 
 Records and folders:
 - An open stay is refused exactly when another was admitted or discharged on a later day than its admission. So a missing discharge never makes the gap before a later admission count, or keeps the owner confined through a discharge that's on record.
 - A discharge is refused exactly when it's before its admission, or more than 10,000 days after it.
 - A withdrawal with a date and a whole number for its charge is refused exactly when it's before the contract's issue, or its charge is outside 0 to 10,000,000,000.
+- A certification's renewals, if each has a date and whole months of 0 or more, are refused exactly when one is before the diagnosis.
 - Whether a record is refused doesn't depend on the order of its stays.
 - Every listed file that isn't hidden gets one entry, in order of name.
 - A file that can be read, and is JSON for a valid record, is decided. It's `:invalid` only if it isn't such JSON, and `:unreadable` only if reading it failed, as it does for a file over the limit.
@@ -137,10 +146,10 @@ Records and folders:
 
 ## What's only tested
 - The JSON format's field names, which of them are optional, and the wording of a refusal.
-- That the reason for refusing a record's stays or withdrawals is true of them.
+- That the reason for refusing a record's stays, renewals or withdrawals is true of them.
 - The wording after the verdict, and which findings it includes. That goes for how periods, answers and totals are printed too, with their amounts in dollars.
 - How a file's name is printed, and that neither a name nor a file's contents can pass for a verdict or for another line, an indented answer included. A name that could mislead, such as one that begins with a space, is put in quotes, though two quoted names may still look alike.
-- Real folders, with pipes, links, 20,000 files, a file larger than memory, a record of 200,000 stays, or one of 100,000 stays and 100,000 withdrawals. By hand, that last takes about 0.1 s.
+- Real folders, with pipes, links, 20,000 files, a file larger than memory, a record of 200,000 stays, one of 100,000 renewals, or one of 100,000 stays and 100,000 withdrawals. By hand, that last takes about 0.1 s.
 - The demo, and the example above.
 
-As a check on the claims themselves, whole decisions are also compared with a model that walks through the calendar a day at a time, and refusals with one that looks at each pair of stays and each withdrawal.
+As a check on the claims themselves, whole decisions are also compared with a model that walks through the calendar a day at a time, and refusals with one that looks at each pair of stays, each renewal and each withdrawal.
