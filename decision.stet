@@ -80,8 +80,9 @@ pub Finding is Shown {
         "The renewal on {renewal.certified} is for a diagnosis that {early}."
       }
       :renewal_too_long(renewal) => {
-        gives = "gives {renewal.life_expectancy_months} months"
-        "The renewal on {renewal.certified} {gives}, which is more than {max_life_expectancy_months}."
+        too_long = "which is more than {max_life_expectancy_months}"
+        months = renewal.life_expectancy_months
+        "The renewal on {renewal.certified} gives {months} months, {too_long}."
       }
       :renewal_in_future(renewal) => "The renewal on {renewal.certified} is still in the future."
     }
