@@ -103,30 +103,35 @@ The decision:
 - A claim's verdict is "Waived" exactly when one of the two grounds holds.
 - A confinement's days are exactly the days in a facility, each counted once, and never a gap.
 - A readmission continues a confinement exactly when it's within six calendar months of a discharge.
-- A confinement or a diagnosis qualifies only if it began on or after the first anniversary. In plain days, a waiver for confinement takes 90 different days in a facility, all before `as_of`, and none in the contract's first 365 days.
+- A confinement or a diagnosis qualifies only if it began on or after the contract's first anniversary.
+- A waiver for confinement takes 90 different days in a facility, all before `as_of`, and none in the contract's first 365 days.
 - A decision, with its findings, periods, answers and totals, is the same however a record's stays are ordered or repeated, and however its renewals and its withdrawals are ordered.
 
 The money:
 - A charge is pending exactly when its withdrawal is after `as_of`. Otherwise it's waived exactly when it's on a free day. Its ground, or its last free day, is the right one.
 - Each withdrawal has exactly one answer, in order of date and then of charge. Each total is the sum of its answers' charges, and the three add up to the record's charges.
 - Deciding the same record on a later date never changes an answer that was waived or due.
-- Adding renewals to a record never takes a day out of its free periods, and never changes the answer for a withdrawal that's before all of those added.
-- The periods are in order, no two overlap or touch, and they have exactly the free days. The last has no end exactly when the owner is in a facility on `as_of` and a confinement makes that day free, and then it has every later day too.
+- Adding renewals to a record never takes a day out of its free periods, and never changes the answer for a withdrawal that's dated before every new renewal.
+- The periods are in order, no two overlap or touch, and they have exactly the free days.
+- The last period has no end exactly when the owner is in a facility on `as_of` and a confinement makes that day free. It then includes every later day.
 - A waived claim has a free period. A denied one has none, and has no charge waived.
-- In plain days, no charge is waived in the contract's first 365 days. One that's waived for confinement falls in a stay or at most 90 days after a discharge, and one for illness at most 366 days after a diagnosis or a renewal that gave twelve months or less. None is waived for a diagnosis from those first 365 days, however it's renewed.
-- No charge is due in the 365 days from a diagnosis whose certification qualifies. If the diagnosis is at least 366 days after the issue, none is due in the 365 days from a renewal of twelve months or less. If every admission is at least 366 days after the issue, none is due from the 91st day of a stay of 90 days or more through 90 days after its discharge.
+- No charge is waived in the contract's first 365 days, or for a diagnosis from those days, however it's renewed.
+- A charge that's waived for confinement falls in a stay, or at most 90 days after a discharge. One that's waived for illness falls at most 366 days after a diagnosis or a renewal that gave twelve months or less.
+- No charge is due in the 365 days from a diagnosis whose certification qualifies.
+- No charge is due in the 365 days from a renewal of twelve months or less, if the diagnosis came at least 366 days after the contract's issue.
+- Once a stay has had 90 days, no charge is due for the rest of it or in the 90 days after its discharge, if every admission came at least 366 days after the contract's issue.
 
 Its reasons:
 - Each confinement has exactly one finding, earliest first. Then there's one for the stays after `as_of`, if there are any, then one for the certification, if there is one, and then one for each renewal, in order of date and then of months. Their dates, months and day counts are true of the record.
 - A confinement or a diagnosis from the first year is reported as too early, and never as too short or for its life expectancy. One that's after `as_of` is reported as still in the future.
-- A renewal that's after `as_of` is reported as still in the future. Any other of a diagnosis from the first year is reported as that, and never for its life expectancy.
+- A renewal that's after `as_of` is reported as still in the future. Otherwise, if the diagnosis is from the first year, that's the reason given for the renewal, and never its life expectancy.
 - A printed decision begins with "Waived." if `is_waived`, and otherwise with "Denied." A printed entry has that word right after its name, or "Not decided." if it has no decision.
 
 Records and folders:
-- An open stay is refused exactly when another was admitted or discharged on a later day than its admission. So a missing discharge never makes the gap before a later admission count, or keeps the owner confined through a discharge that's on record.
+- A stay with no discharge is refused exactly when another was admitted or discharged on a later day than its admission. So a missing discharge never makes the gap before a later admission count, or keeps the owner confined through a discharge that's on record.
 - A discharge is refused exactly when it's before its admission, or more than 10,000 days after it.
 - A withdrawal with a date and a whole number for its charge is refused exactly when it's before the contract's issue, or its charge is outside 0 to 10,000,000,000.
-- A certification's renewals, if each has a date and whole months of 0 or more, are refused exactly when one is before the diagnosis.
+- A renewal is refused if it's before the diagnosis, or its months are below 0. Renewals are never refused for their order or for being repeated.
 - Whether a record is refused doesn't depend on the order of its stays.
 - Every listed file that isn't hidden gets one entry, in order of name.
 - A file that can be read, and is JSON for a valid record, is decided. It's `:invalid` only if it isn't such JSON, and `:unreadable` only if reading it failed, as it does for a file over the limit.
@@ -136,9 +141,10 @@ Records and folders:
 
 ## Where the proofs stop
 - They assume the claims of Stet's standard library, which says what a JSON text means and how dates are numbered.
-- They take a valid record's dates at their word. A stay that's left open by mistake, with no later admission or discharge, counts as time in a facility up to `as_of`. One with a wrong discharge within the 10,000 days counts up to that discharge or `as_of`, even past a later admission.
+- They don't show that every well-formed certification or renewal is accepted, such as one with a very long life expectancy. That's only tested, on examples.
+- They take a valid record's dates at their word. An issue date that's too early can let a first-year claim qualify. A stay that's left open by mistake, with no later admission or discharge, counts as time in a facility up to `as_of`. One with a wrong discharge within the 10,000 days counts up to that discharge or `as_of`, even past a later admission.
 - They start from what the listing and the reads return, so they don't cover a file that changes meanwhile.
-- They assume that memory doesn't run out. A file within the limit is read whole, and deciding it can take about six times its size.
+- They assume that memory doesn't run out. A file within the limit is read whole, and deciding it can take about six times its size. Every decision is kept until the whole folder is done.
 - A `Decision` or an `Entry` that you build yourself is printed as it stands. Nothing checks its verdict against its findings, or its totals against its answers.
 
 ## What's checked at run time
