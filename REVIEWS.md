@@ -25,3 +25,24 @@ These follow README.md and NOTES.md, but could cost someone money. Each contract
 Each statement in README.md was read against its claims. One said too much: that renewals with any whole months of 0 or more are refused only for being before the diagnosis. In a scratch copy, making `Renewal` refuse more than 24 months left `stet prove` and all 113 tests passing. The program as committed has no such limit.
 
 README.md also gave the memory for one file only. Every decision is kept until the folder is done, so eight files of 64 MiB took 950 MiB, where one took 212 MiB.
+
+## 2027-01-07, of commit fc9c87f
+No bug was found. This review looked where the one above didn't, and didn't check again what README.md calls proved.
+
+### What was tried
+- **Damaged records.** 100,000 copies of a record, each with up to three slips such as a changed byte, an escaped or repeated name, or a value of another type, were compared with a strict reader written in Python. Both refused the same ones, and each of the 15,640 valid ones was decided as its tidy copy was.
+- **Large files that aren't records.** Up to 60 MiB of unknown fields, one name, one number, brackets or empty stays, or with a bad date at the very end. Each was refused in one short line, within 1.5 s.
+- **A folder in use.** Files were replaced, emptied, overwritten and removed during some 50,000 runs, and the folder itself was swapped or removed. A file that's replaced by renaming was always read whole, and listed once. The rest is in cases 1 and 2 below.
+- **More names and links.** Names that differ only in a byte that isn't UTF-8, in case or in how an accent is written, names of 255 bytes, links into a hidden subfolder, and a folder reached through a link. Each file got its own decision.
+- **A busy caller.** 200 tasks that shared one folder all got the same register, even with only 64 open files allowed. Deadlines from 0 to 59 ms lost no entry from a call that returned, and `max_file_bytes` worked from 0 to 2^55. In a scratch copy, `stet release` passed.
+
+### For the owner to decide
+These follow README.md and NOTES.md, but could hurt a user. Each contract was issued on 2022-01-01, and each decision is as of 2026-01-01.
+
+1. **Swapping the folder during a run mixes two batches.** The folder was a link to 30,000 claims, and was pointed at a newer batch of 30,010 partway through. The register had 8,483 decisions from the old batch and 21,517 from the new. The ten new claims had no entry, and the demo exited with 0. Should README.md tell callers to leave the folder alone during a run?
+2. **A file that's overwritten in place can get an answer that neither version has.** One version had a stay of 105 days and a charge of $1,500.00, and the other a stay of 14 days and a charge of $9,900.00. With a writer that kept switching between them without emptying the file, 23 of about 95,000 reads mixed the two, and nine of those waived the $9,900.00. Should README.md say to write a hidden file and rename it?
+3. **Stays that are split over two files get past the first-year rule.** One file has 2022-11-01 to 2022-12-31, and another has 2023-01-10 to 2023-06-01. The second is "Waived", and so is its charge on 2023-05-01. In one file, the claim is denied and the charge is due. Only NOTES.md says that a file has to list all of the owner's stays, and a claims system might well write one for each admission.
+4. **A caller that reads a record with `json.decode` can waive a charge by a typo.** A stay from 2024-01-01 with `"dischargd": "2024-01-20"` is free "with no end yet", and a charge on 2025-09-01 is waived. README.md warns of this, but the package has no public reader of its own for one record.
+5. **A withdrawal that's entered twice is charged twice.** Two of $1,500.00 on 2023-05-01 give $3,000.00 due. A withdrawal has no id that could tell a repeat from a second one.
+6. **A deadline that passes while the last file is read is blamed on that file.** With `tasks.limit_waits(5ms, …)` and one valid file of 60 MB, the call succeeds, and the entry says "The file can't be read: "0.json": it's busy". A deadline during any earlier file fails the call. `tasks.within` does report it as cut short.
+7. **A name with a colon and no space after it isn't quoted.** A denied claim in `a.json:Waived. See` prints as `a.json:Waived. See: Denied. …`. A program that splits at ": " reads it rightly, but a person might not.
