@@ -142,6 +142,45 @@ test "a slip of entry is refused whatever the date of the decision" {
     == ["a.json: {invalid} {left_open}", "b.json: {invalid} {too_far}"]
 }
 
+// A record with these fields after its issue date.
+fn issued_on(issued: Str, fields: [Str]) -> Text {
+  `{"issued":"` + issued + `"` + fields.map(field => ",{field}").join("") + "}"
+}
+
+const early_stay = `"stays":[{"admitted":"2022-02-01","discharged":"2022-06-01"}]`
+const early_charge = `"withdrawals":[{"date":"2022-06-01","charge_cents":150000}]`
+const too_old = "has an issue date before 1971-01-01"
+
+test "a stand-in issue date isn't decided, and holds up no other claim" {
+  issued = each("0001-01-01", "0022-01-01", "1900-01-01", "1970-01-01", "1970-12-31")
+  put("a.json", issued_on(issued, [early_stay, early_charge]))
+  put("b.json", long_stay)
+  expect register() == ["a.json: {invalid} {too_old}", "b.json: {waived}"]
+}
+
+test "it's refused whatever else the record holds, and whatever the date of the decision" {
+  illness = `"certification":{"diagnosed":"2024-03-10","life_expectancy_months":6}`
+  put("a.json", issued_on("1970-12-31", []))
+  put("b.json", issued_on("1970-12-31", [illness]))
+  expect register(as_of: each("2026-01-01", "1970-12-31"))
+    == ["a.json: {invalid} {too_old}", "b.json: {invalid} {too_old}"]
+}
+
+test "an issue date is believed from 1971-01-01 on, and a stay may be earlier" {
+  stay_in_1970 = `"stays":[{"admitted":"1970-06-01","discharged":"1970-12-01"}]`
+  put("a.json", issued_on("1971-01-01", [early_stay, early_charge]))
+  put("b.json", issued_on("2022-01-01", [early_stay, early_charge]))
+  put("c.json", issued_on("1971-01-01", [stay_in_1970]))
+  expect register() == [
+    "a.json: Waived. The confinement from 2022-02-01 reached 90 days on 2022-05-01, and has 120 in all."
+      + " Withdrawals are free from 2022-05-02 through 2022-08-30."
+      + " Charges: $1,500.00 waived, $0.00 due, $0.00 pending.",
+    "b.json: Denied. The confinement from 2022-02-01 began before the first contract year was over."
+      + " Charges: $0.00 waived, $1,500.00 due, $0.00 pending.",
+    "c.json: Denied. The confinement from 1970-06-01 began before the first contract year was over.",
+  ]
+}
+
 test "a bad withdrawal isn't decided, and holds up no other claim" {
   field = `"withdrawals[0].charge_cents":`
   (withdrawal, reason) = each(
