@@ -93,6 +93,12 @@ pub proof fn a_stand_in_discharge_never_counts(record: Record, as_of: Date, day:
   }
 }
 
+// No first year is measured from 1970-01-01 or from an earlier stand-in for "unknown", or from a
+// year that lost its century.
+pub proof fn a_stand_in_issue_date_is_never_decided(record: Record, as_of: Date) {
+  claim if decide(record, as_of) returns _ { epoch_day(record.issued) > 0 }
+}
+
 // Nobody is waived if all that they claim for began within 365 days of the contract's issue.
 pub proof fn no_waiver_from_the_first_year(record: Record, as_of: Date) {
   require every stay in record.stays { days_after_issue(record, stay.admitted) < 365 }

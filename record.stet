@@ -153,12 +153,19 @@ pub spec fn has_a_stay_left_open(stays: [Stay]) -> Bool {
 // No record has such a stay, however it was made.
 pub proof fn no_stay_is_left_open(record: Record) { claim not has_a_stay_left_open(record.stays) }
 
-// And nothing else about its stays keeps a record from being made.
+// Nor was any issued before 1971-01-01.
+pub proof fn every_issue_date_is_believable(record: Record) {
+  claim epoch_day(record.issued) >= epoch_day(Date { year: 1971, month: 1, day: 1 })
+}
+
+// And nothing else about its issue date, its stays or its certification keeps a record from being
+// made.
 pub proof fn other_stays_are_accepted(
   issued: Date,
   stays: List<Stay>,
   certification: Certification?,
 ) {
+  require epoch_day(issued) >= epoch_day(Date { year: 1971, month: 1, day: 1 })
   require not has_a_stay_left_open(stays)
 
   claim Record { issued, stays, certification }.stays == stays

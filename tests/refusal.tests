@@ -1,12 +1,12 @@
-// Compares refusals with an examiner who looks at each stay, each pair of them, each
-// withdrawal and each renewal.
+// Compares refusals with an examiner who looks at the issue date, each stay, each pair of them,
+// each withdrawal and each renewal.
 
 import json { Json }
 import time { Date }
 import ../record
 import ../helpers { date }
 
-// A record as it was typed, which may break any rule about its stays, withdrawals or renewals.
+// A record as it was typed, which may break any of a record's rules.
 data TypedStay { admitted: Date, discharged: Date? }
 data TypedWithdrawal { date: Date, charge_cents: Int }
 data TypedRenewal { certified: Date, life_expectancy_months: Int }
@@ -149,6 +149,41 @@ test "and one with renewals" (visits: Visits, drawn: Renewals) {
   reasons = faults(stays) + renewal_faults(certification)
   written = json.encode(TypedRecord { issued: date("2022-01-01"), stays, certification })
   _ = record.parse(written) catch e {
+    expect reasons.has("{e}")
+    return
+  }
+
+  expect reasons.is_empty()
+}
+
+type Issue = near_the_limit(Days) | on(Date)
+
+test "and one with any issue date, whatever else it holds" (
+  issue: Issue,
+  visits: Visits,
+  diagnosed: Date?,
+  withdrawn: Date?,
+) {
+  issued = match issue {
+    :near_the_limit(days) => date("1971-01-01").plus_days(days) else panic("out of range")
+    :on(any_date) => any_date
+  }
+
+  stays = visits.map(((day, length)) => typed(day, length))
+  certification = diagnosed.map(day => TypedCertification {
+    diagnosed: day,
+    life_expectancy_months: 6,
+    renewals: [],
+  })
+
+  var withdrawals = List<TypedWithdrawal>()
+  if withdrawn is some(day) {
+    withdrawals.push(TypedWithdrawal { date: day, charge_cents: 1 })
+  }
+
+  var reasons = faults(stays) + withdrawal_faults(issued, withdrawals)
+  if issued < date("1971-01-01") { reasons.push("has an issue date before 1971-01-01") }
+  _ = record.parse(json.encode(TypedRecord { issued, stays, certification, withdrawals })) catch e {
     expect reasons.has("{e}")
     return
   }
