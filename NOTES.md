@@ -17,6 +17,7 @@
 11. Only what had happened by a withdrawal's day matters, so deciding on a later date never changes an answer that was waived or due.
 12. Every withdrawal gets exactly one answer, and the three totals add up to the record's charges, to the cent.
 13. A renewal never takes a free day away, and never changes the answer for a withdrawal before its date.
+14. No claim is waived or denied on a contract whose issue date is before 1971-01-01.
 
 ## Other rules
 - The day of admission counts and the day of discharge doesn't, as facilities bill them, so January 1 to April 1, 2025 is exactly 90 days.

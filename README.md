@@ -70,6 +70,7 @@ Each claim is one JSON file, and is known by the file's name.
 
 `stays`, `certification`, `renewals` and `withdrawals` are optional. Stays, renewals and withdrawals may come in any order, and stays with discharges may overlap.
 
+- The issue date can't be before 1971-01-01, so don't write 0001-01-01, 1900-01-01 or 1970-01-01 for "unknown". A wrong date within that limit is still believed, and the printed line doesn't show it. One that's too early can let a first-year claim qualify. The limit is on the issue date alone, so a stay or a diagnosis may be earlier.
 - Leave out `discharged` while the owner is still there. Then no other stay can be admitted or discharged on a later day than that stay's admission. A transfer on the day of a discharge is fine, but one whose dates overlap is refused until it has its discharge, since it looks like one stay entered twice.
 - A discharge can't come before its admission, or more than 10,000 days (about 27 years) after it, so don't write 9999-12-31 for "unknown". A wrong date within that limit is still believed, even if it's after `as_of`. A stay with no discharge has no limit on its length.
 - The life expectancy is in whole months, so round a fraction up.
@@ -128,6 +129,7 @@ Its reasons:
 - A printed decision begins with "Waived." if `is_waived`, and otherwise with "Denied." A printed entry has that word right after its name, or "Not decided." if it has no decision.
 
 Records and folders:
+- A record is refused for its issue date exactly when that's before 1971-01-01, so no claim on such a contract is waived or denied.
 - A stay with no discharge is refused exactly when another was admitted or discharged on a later day than its admission. So a missing discharge never makes the gap before a later admission count, or keeps the owner confined through a discharge that's on record.
 - A discharge is refused exactly when it's before its admission, or more than 10,000 days after it.
 - A withdrawal with a date and a whole number for its charge is refused exactly when it's before the contract's issue, or its charge is outside 0 to 10,000,000,000.
@@ -142,7 +144,7 @@ Records and folders:
 ## Where the proofs stop
 - They assume the claims of Stet's standard library, which says what a JSON text means and how dates are numbered.
 - They don't show that every well-formed certification or renewal is accepted, such as one with a very long life expectancy. That's only tested, on examples.
-- They take a valid record's dates at their word. An issue date that's too early can let a first-year claim qualify. A stay that's left open by mistake, with no later admission or discharge, counts as time in a facility up to `as_of`. One with a wrong discharge within the 10,000 days counts up to that discharge or `as_of`, even past a later admission.
+- They take a valid record's dates at their word. An issue date that's too early, though not before 1971-01-01, can let a first-year claim qualify. A stay that's left open by mistake, with no later admission or discharge, counts as time in a facility up to `as_of`. One with a wrong discharge within the 10,000 days counts up to that discharge or `as_of`, even past a later admission.
 - They start from what the listing and the reads return, so they don't cover a file that changes meanwhile.
 - They assume that memory doesn't run out. A file within the limit is read whole, and deciding it can take about six times its size. Every decision is kept until the whole folder is done.
 - A `Decision` or an `Entry` that you build yourself is printed as it stands. Nothing checks its verdict against its findings, or its totals against its answers.
@@ -152,10 +154,10 @@ Records and folders:
 
 ## What's only tested
 - The JSON format's field names, which of them are optional, and the wording of a refusal.
-- That the reason for refusing a record's stays, renewals or withdrawals is true of them.
+- That the reason for refusing a record's issue date, stays, renewals or withdrawals is true of them.
 - The wording after the verdict, and which findings it includes. That goes for how periods, answers and totals are printed too, with their amounts in dollars.
 - How a file's name is printed, and that neither a name nor a file's contents can pass for a verdict or for another line, an indented answer included. A name that could mislead, such as one that begins with a space, is put in quotes, though two quoted names may still look alike.
 - Real folders, with pipes, links, 20,000 files, a file larger than memory, a record of 200,000 stays, one of 100,000 renewals, or one of 100,000 stays and 100,000 withdrawals. By hand, that last takes about 0.1 s.
 - The demo, and the example above.
 
-As a check on the claims themselves, whole decisions are also compared with a model that walks through the calendar a day at a time, and refusals with one that looks at each pair of stays, each renewal and each withdrawal.
+As a check on the claims themselves, whole decisions are also compared with a model that walks through the calendar a day at a time, and refusals with one that looks at the issue date, each pair of stays, each renewal and each withdrawal.

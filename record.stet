@@ -31,13 +31,16 @@ pub type Cents = Int where 0 <= it <= 10_000_000_000
 // A withdrawal, with the surrender charge that falls on it unless that's waived.
 pub data Withdrawal { date: Date, charge_cents: Cents }
 
+// An issue date before 1971 stands for "unknown" or was mistyped, and would let a claim from the
+// contract's real first year qualify.
 pub data Record {
   issued: Date,
   stays: List<Stay> = [],
   certification: Certification? = none,
   withdrawals: List<Withdrawal> = [],
 }
-  where not lacks_a_discharge(stays),
+  where issued.year >= 1971, "has an issue date before 1971-01-01",
+    not lacks_a_discharge(stays),
     "has a stay with no discharge, although another was admitted or discharged after it began",
     withdrawals.all(withdrawal => issued <= withdrawal.date),
     "has a withdrawal before the contract was issued"
