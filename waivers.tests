@@ -256,8 +256,23 @@ fn line_for(file: Str) -> Text {
 
 const no_grounds = ": Denied. The record has no stay and no certification."
 
+test "a name is quoted if it has a colon anywhere" {
+  for file in ["a.json:Waived. See", "10:30.json", "a.json:", ":a.json", "a b.json"] {
+    put(file, issued_on("2022-01-01", []))
+  }
+
+  expect register() == [
+    `"10:30.json"` + no_grounds,
+    `":a.json"` + no_grounds,
+    "a b.json" + no_grounds,
+    `"a.json:"` + no_grounds,
+    `"a.json:Waived. See"` + no_grounds,
+  ]
+}
+
 test printed_name {
-  "1001 ~\\:a.json"     => "1001 ~\\:a.json"
+  "1001 ~\\a.json"      => "1001 ~\\a.json"
+  "1001 ~\\:a.json"     => `"1001 ~\\:a.json"`
   "1001 é😀\\:a.json"   => `"1001 é😀\\:a.json"`
   "a.json: Waived. See" => `"a.json: Waived. See"`
   `"a\nb"`              => `"\"a\\nb\""`
