@@ -121,6 +121,10 @@ Entry is Shown {
   fn text(self) -> Text {
     claim result.starts_with(printed_name(@file) + ": " + verdict_of(@outcome))
 
+    // A person takes what follows the first colon for the verdict, unless quotes warn them.
+    claim result.starts_with(`"`)
+      or not @file.has(':') and result.starts_with(@file + ": " + verdict_of(@outcome))
+
     name = printed_name(@file)
     match @outcome {
       :decided(made) => "{name}: {made}"

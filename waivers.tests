@@ -281,13 +281,14 @@ test printed_name {
   "a\u{10feff}"         => `"a\udbff\udeff"`
 }
 
-type NamePart = char(Char) | colon | quote | space | line_separator
+type NamePart = char(Char) | colon | separator | quote | space | line_separator
 
 test "any name reads back from its line, which is safe to print" (parts: List<NamePart>) {
   file = parts
     .map(part => match part {
       :char(c) => "{c}"
-      :colon => ": "
+      :colon => ":"
+      :separator => ": "
       :quote => `"`
       :space => " "
       :line_separator => "\u{2028}"
@@ -300,7 +301,9 @@ test "any name reads back from its line, which is safe to print" (parts: List<Na
   if line.starts_with(`"`) {
     expect json.try_decode<Text>(line.trim_suffix(no_grounds)) == file
   } else {
-    expect line.cut_text(": ").0 == file
+    // A person takes what follows the first colon for the verdict.
+    expect line.cut(':').0 == file
+    expect line == file + no_grounds
 
     // With no quotes to warn the reader, no character may be a look-alike of another, or unseen.
     expect line.is_ascii()
