@@ -18,6 +18,7 @@
 12. Every withdrawal gets exactly one answer, and the three totals add up to the record's charges, to the cent.
 13. A renewal never takes a free day away, and never changes the answer for a withdrawal before its date.
 14. No claim is waived or denied on a contract whose issue date is before 1971-01-01.
+15. A name that's printed without quotes has no colon, so its verdict follows the first colon on the line.
 
 ## Other rules
 - The day of admission counts and the day of discharge doesn't, as facilities bill them, so January 1 to April 1, 2025 is exactly 90 days.
@@ -43,4 +44,4 @@
 - One file is one claim, known by the file's name, and has to list all of the owner's stays. Files are never merged.
 - A file whose name begins with a dot is taken for a hidden file and gets no entry, even if it holds a valid record.
 - Files are in order of their names' bytes, so `10.json` comes before `9.json`, and `Z.json` before `a.json`.
-- When an entry is printed, its file's name is written as a JSON string if it has `: ` in it, begins with `"` or a space, or has anything but printable ASCII, as `"Müller.json"` does. A character that's unsafe to print is escaped.
+- When an entry is printed, its file's name is written as a JSON string if it has a colon anywhere in it, begins with `"` or a space, or has anything but printable ASCII, as `"Müller.json"` does. A character that's unsafe to print is escaped.

@@ -38,7 +38,7 @@ fn main() {
 |-|-|
 | `decide_folder(folder, as_of)` | Returns an `Entry` for each file, in order of name. Hidden files, whose names begin with a dot, are passed over, and a subfolder is reported as unreadable. So is a file of more than 64 MiB, unless you pass another limit as `max_file_bytes`. It fails only if the folder can't be listed or the task is canceled. |
 | `decide(record, as_of)` | Decides a `Record` that you already have. Building one in code that breaks the rules below is a panic. To read one from JSON yourself, use `json.decode_strict`, since `json.decode` skips a misspelled `discharged` and leaves the owner confined. |
-| `Entry` | The `file`'s name and its `outcome`. Print the whole entry, which quotes a misleading name. `file` is the name as it stands, line breaks and all. |
+| `Entry` | The `file`'s name and its `outcome`. Print the whole entry, which quotes a misleading name, such as any with a colon. `file` is the name as it stands, line breaks and all. |
 | `Decision` | `is_waived`, the `findings`, the `free_periods`, the `answers` and the `totals`. It prints on one line, as a verdict with its reasons, then any periods, and then the totals if there are withdrawals. |
 | `Finding` | Why one confinement, certification or renewal does or doesn't qualify, such as `:confinement_qualifies(began, ninetieth_day, days)`. decision.stet lists the cases. |
 | `FreePeriod` | The days `from` one date `through` another, both included. Periods come earliest first, and those that overlap or touch are joined. The last may end after `as_of`. Its `through` is none if the owner is still in a facility on `as_of`, in a confinement that qualifies, even if a later discharge is on record. |
@@ -127,6 +127,7 @@ Its reasons:
 - A confinement or a diagnosis from the first year is reported as too early, and never as too short or for its life expectancy. One that's after `as_of` is reported as still in the future.
 - A renewal that's after `as_of` is reported as still in the future. Otherwise, if the diagnosis is from the first year, that's the reason given for the renewal, and never its life expectancy.
 - A printed decision begins with "Waived." if `is_waived`, and otherwise with "Denied." A printed entry has that word right after its name, or "Not decided." if it has no decision.
+- A printed entry either begins with a quotation mark, or begins with its file's name as it stands, which then has no colon. So without quotes, the verdict follows the first colon on the line.
 
 Records and folders:
 - A record is refused for its issue date exactly when that's before 1971-01-01, so no claim on such a contract is waived or denied.
@@ -156,7 +157,7 @@ Records and folders:
 - The JSON format's field names, which of them are optional, and the wording of a refusal.
 - That the reason for refusing a record's issue date, stays, renewals or withdrawals is true of them.
 - The wording after the verdict, and which findings it includes. That goes for how periods, answers and totals are printed too, with their amounts in dollars.
-- How a file's name is printed, and that neither a name nor a file's contents can pass for a verdict or for another line, an indented answer included. A name that could mislead, such as one that begins with a space, is put in quotes, though two quoted names may still look alike.
+- The rest of how a file's name is printed, and that neither a name nor a file's contents can pass for a verdict or for another line, an indented answer included. A name that could mislead, such as one that begins with a space, is put in quotes, though two quoted names may still look alike.
 - Real folders, with pipes, links, 20,000 files, a file larger than memory, a record of 200,000 stays, one of 100,000 renewals, or one of 100,000 stays and 100,000 withdrawals. By hand, that last takes about 0.1 s.
 - The demo, and the example above.
 

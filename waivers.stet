@@ -138,14 +138,19 @@ Entry is Shown {
 // line, for an indented answer, or for another name that was quoted. Any character outside ASCII
 // might be a look-alike.
 fn printed_name(file: Str) -> Text {
-  could_mislead = file.contains(": ")
+  claim result.starts_with(`"`) or result == file and not file.has(':')
+
+  could_mislead = file.has(':')
     or file.starts_with(`"`)
     or file.starts_with(" ")
     or file.chars.any(c => c is not ' '..='~')
   if not could_mislead { return file }
 
   // `json.quote` leaves line separators and marks of direction as they are.
-  json.quote(file).chars.map(c => if c.is_unsafe_to_print() { escaped(c) } else { "{c}" }).join("")
+  parts = json.quote(file).chars.map(c => if c.is_unsafe_to_print() { escaped(c) } else { "{c}" })
+  prove parts[0] == `"`
+  prove parts.join("") == parts[0] + parts[1..].join("")
+  parts.join("")
 }
 
 fn escaped(c: Char) -> Text {
