@@ -19,6 +19,7 @@
 13. A renewal never takes a free day away, and never changes the answer for a withdrawal before its date.
 14. No claim is waived or denied on a contract whose issue date is before 1971-01-01.
 15. A name that's printed without quotes has no colon, so its verdict follows the first colon on the line.
+16. A certification or a renewal is never refused for how long a life expectancy it gives, so long as the format can hold the number.
 
 ## Other rules
 - The day of admission counts and the day of discharge doesn't, as facilities bill them, so January 1 to April 1, 2025 is exactly 90 days.

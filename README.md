@@ -73,7 +73,7 @@ Each claim is one JSON file, and is known by the file's name.
 - The issue date can't be before 1971-01-01, so don't write 0001-01-01, 1900-01-01 or 1970-01-01 for "unknown". A wrong date within that limit is still believed, and the printed line doesn't show it. One that's too early can let a first-year claim qualify. The limit is on the issue date alone, so a stay or a diagnosis may be earlier.
 - Leave out `discharged` while the owner is still there. Then no other stay can be admitted or discharged on a later day than that stay's admission. A transfer on the day of a discharge is fine, but one whose dates overlap is refused until it has its discharge, since it looks like one stay entered twice.
 - A discharge can't come before its admission, or more than 10,000 days (about 27 years) after it, so don't write 9999-12-31 for "unknown". A wrong date within that limit is still believed, even if it's after `as_of`. A stay with no discharge has no limit on its length.
-- The life expectancy is in whole months, so round a fraction up.
+- The life expectancy is in whole months, so round a fraction up. It can be as long as the format holds, which is 2^63 - 1 months.
 - A renewal needs both fields, and its date can't be before the diagnosis. Two that look alike are two renewals.
 - A withdrawal needs both fields. Its date can't be before the contract was issued, and its charge is a whole number of cents from 0 to 10,000,000,000, written with no point or exponent. Two that look alike are two withdrawals.
 
@@ -134,7 +134,8 @@ Records and folders:
 - A stay with no discharge is refused exactly when another was admitted or discharged on a later day than its admission. So a missing discharge never makes the gap before a later admission count, or keeps the owner confined through a discharge that's on record.
 - A discharge is refused exactly when it's before its admission, or more than 10,000 days after it.
 - A withdrawal with a date and a whole number for its charge is refused exactly when it's before the contract's issue, or its charge is outside 0 to 10,000,000,000.
-- A renewal is refused if it's before the diagnosis, or its months are below 0. Renewals are never refused for their order or for being repeated.
+- A certification or a renewal is never refused for how long a life expectancy it gives, so long as the format can hold the number.
+- A renewal with a date and such a number of months is refused exactly when it's before the diagnosis, or its months are below 0. Renewals are never refused for their order or for being repeated.
 - Whether a record is refused doesn't depend on the order of its stays.
 - Every listed file that isn't hidden gets one entry, in order of name.
 - A file that can be read, and is JSON for a valid record, is decided. It's `:invalid` only if it isn't such JSON, and `:unreadable` only if reading it failed, as it does for a file over the limit.
@@ -144,7 +145,6 @@ Records and folders:
 
 ## Where the proofs stop
 - They assume the claims of Stet's standard library, which says what a JSON text means and how dates are numbered.
-- They don't show that every well-formed certification or renewal is accepted, such as one with a very long life expectancy. That's only tested, on examples.
 - They take a valid record's dates at their word. An issue date that's too early, though not before 1971-01-01, can let a first-year claim qualify. A stay that's left open by mistake, with no later admission or discharge, counts as time in a facility up to `as_of`. One with a wrong discharge within the 10,000 days counts up to that discharge or `as_of`, even past a later admission.
 - They start from what the listing and the reads return, so they don't cover a file that changes meanwhile.
 - They assume that memory doesn't run out. A file within the limit is read whole, and deciding it can take about six times its size. Every decision is kept until the whole folder is done.
@@ -154,7 +154,7 @@ Records and folders:
 - A record's own rules, which are listed under "A claim record", are checked whenever one is read or built. Unknown fields are refused only by `decide_folder` and `json.decode_strict`.
 
 ## What's only tested
-- The JSON format's field names, which of them are optional, and the wording of a refusal.
+- The JSON format's field names, which of them are optional, the largest number that it holds, and the wording of a refusal.
 - That the reason for refusing a record's issue date, stays, renewals or withdrawals is true of them.
 - The wording after the verdict, and which findings it includes. That goes for how periods, answers and totals are printed too, with their amounts in dollars.
 - The rest of how a file's name is printed, and that neither a name nor a file's contents can pass for a verdict or for another line, an indented answer included. A name that could mislead, such as one that begins with a space, is put in quotes, though two quoted names may still look alike.

@@ -228,3 +228,14 @@ pub proof fn other_renewals_are_accepted(certification: Certification, renewals:
 
   claim Certification { ..certification, renewals }.renewals == renewals
 }
+
+// No life expectancy is too long, in a certification or in a renewal. Refusing one would cost the
+// record its decision, although a confinement might qualify it.
+pub proof fn any_life_expectancy_is_accepted(date: Date, life_expectancy_months: Int) {
+  require 0 <= life_expectancy_months
+
+  claim Certification { diagnosed: date, life_expectancy_months }.life_expectancy_months
+    == life_expectancy_months
+  claim Renewal { certified: date, life_expectancy_months }.life_expectancy_months
+    == life_expectancy_months
+}

@@ -66,6 +66,8 @@ test "a certification needs a whole number of months" {
   expect refusal(start + `}}`) == field + "is needed"
   expect refusal(start + `,"life_expectancy_months":-1}}`) == field + "must be at least 0"
   expect refusal(start + `,"life_expectancy_months":12.5}}`) == field + "must be a whole number"
+  expect refusal(start + `,"life_expectancy_months":9223372036854775808}}`)
+    == field + "is out of range"
 }
 
 const certified =

@@ -216,6 +216,47 @@ test "a bad renewal isn't decided, and holds up no other claim" {
   expect register() == ["a.json: {invalid} {reason}", "b.json: {waived}"]
 }
 
+// A certification of 2024-03-10, with renewals on 2025-03-01 and 2025-04-01.
+fn renewed_twice(months: Int, first: Int, second: Int) -> Text {
+  renewals = [("2025-03-01", first), ("2025-04-01", second)].map(
+    ((day, given)) => `{"certified":"` + day + `","life_expectancy_months":` + "{given}\}"
+  )
+
+  `"certification":{"diagnosed":"2024-03-10","life_expectancy_months":`
+    + "{months}"
+    + `,"renewals":[`
+    + renewals.join(",")
+    + "]}"
+}
+
+const stay_of_105_days = `"stays":[{"admitted":"2024-01-01","discharged":"2024-04-15"}]`
+
+test "a long life expectancy is decided, up to the largest number that the format holds" {
+  most = Int.max_value()
+  (months, first, second) = each((600, 25, 1_000_000), (most, most, most))
+  put("a.json", issued_on("2022-01-01", [renewed_twice(months, first, second)]))
+  put("b.json", issued_on("2022-01-01", [renewed_twice(months, first, second), stay_of_105_days]))
+  expect register() == [
+    "a.json: Denied. The life expectancy of {months} months is more than 12."
+      + " The renewal on 2025-03-01 gives {first} months, which is more than 12."
+      + " The renewal on 2025-04-01 gives {second} months, which is more than 12.",
+    "b.json: {waived_from_2024(105, "through 2024-07-14")}",
+  ]
+}
+
+// This isn't `Months`, since a limit on that type would narrow what's drawn too.
+type AnyMonths = Int where 0 <= it
+
+test "no life expectancy costs a confined owner the waiver" (
+  months: AnyMonths,
+  first: AnyMonths,
+  second: AnyMonths,
+) {
+  put("a.json", issued_on("2022-01-01", [renewed_twice(months, first, second), stay_of_105_days]))
+  [line] = register() else panic("one file has one entry")
+  expect line.starts_with("a.json: Waived. The confinement from 2024-01-01 reached 90 days")
+}
+
 test "a file over the limit is reported, and one at the limit is decided" {
   put("a.json", long_stay + " ")
   put("b.json", long_stay)
