@@ -42,7 +42,6 @@
 - A stay with no discharge is refused exactly when another stay was admitted or discharged on a later day than its admission. So an owner who is still in a facility can't have a transfer booked with the current stay left open, even if the booked admission is after the date of the decision.
 - A discharge up to 10,000 days after its admission is believed, even if it's after the date of the decision or a later admission follows it. A stay with no discharge has no limit on its length.
 - A record that breaks several rules is refused with one reason. Which one can depend on the order of its stays, renewals and withdrawals.
-- One file is one claim, known by the file's name, and has to list all of the owner's stays. Files are never merged.
 - A file whose name begins with a dot is taken for a hidden file and gets no entry, even if it holds a valid record.
 - Files are in order of their names' bytes, so `10.json` comes before `9.json`, and `Z.json` before `a.json`.
 - When an entry is printed, its file's name is written as a JSON string if it has a colon anywhere in it, begins with `"` or a space, or has anything but printable ASCII, as `"Müller.json"` does. A character that's unsafe to print is escaped.

@@ -52,6 +52,8 @@ fn main() {
 ## A claim record
 Each claim is one JSON file, and is known by the file's name.
 
+**One file has to list all of a contract's stays.** Files are never merged, and nothing ties one to an owner, so stays that are split over two files are decided apart, with no warning. A readmission that continues a confinement from the first year then looks like a new one, and can be waived, with its charges, when it should be denied. An owner can also be wrongly denied, since days in different files are never added up to 90.
+
 ```json
 {
   "issued": "2022-06-15",
@@ -146,6 +148,7 @@ Records and folders:
 ## Where the proofs stop
 - They assume the claims of Stet's standard library, which says what a JSON text means and how dates are numbered.
 - They take a valid record's dates at their word. An issue date that's too early, though not before 1971-01-01, can let a first-year claim qualify. A stay that's left open by mistake, with no later admission or discharge, counts as time in a facility up to `as_of`. One with a wrong discharge within the 10,000 days counts up to that discharge or `as_of`, even past a later admission.
+- They take each file to list all of its contract's stays.
 - They start from what the listing and the reads return, so they don't cover a file that changes meanwhile.
 - They assume that memory doesn't run out. A file within the limit is read whole, and deciding it can take about six times its size. Every decision is kept until the whole folder is done.
 - A `Decision` or an `Entry` that you build yourself is printed as it stands. Nothing checks its verdict against its findings, or its totals against its answers.

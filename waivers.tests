@@ -33,6 +33,22 @@ test "each file is decided by itself, in whatever order they were written" {
   expect register() == ["a.json: {waived}", "b.json: {denied}", "c.json: {denied}"]
 }
 
+test "files are never merged, even if one's stay would continue another's from the first year" {
+  (first, second) = ("2022-11-01 2022-12-31", "2023-01-10 2023-06-01")
+  put("a.json", written([first]))
+  put("b.json", written([second]))
+  put("both.json", written([first, second]))
+  too_early =
+    "Denied. The confinement from 2022-11-01 began before the first contract year was over."
+
+  expect register() == [
+    "a.json: {too_early}",
+    "b.json: Waived. The confinement from 2023-01-10 reached 90 days on 2023-04-09, and has 142 in all."
+      + " Withdrawals are free from 2023-04-10 through 2023-08-30.",
+    "both.json: {too_early}",
+  ]
+}
+
 test "names are in order of their bytes" {
   for file in ["é", "b", "a.json", "a", "Z", "9", "10"] { put(file, long_stay) }
   expect register() == ["10", "9", "Z", "a", "a.json", "b", `"é"`].map(file => "{file}: {waived}")
