@@ -34,6 +34,11 @@ fn main() {
 }
 ```
 
+The package doesn't notice if the folder changes during a run, so:
+
+- **Don't swap the folder during a run,** whether by renaming it or by pointing a link at another. The register can then mix the two batches, and leave out the claims that are only in the new one.
+- **To add or replace a claim, write a hidden file and rename it.** Write `.1001.json` in the same folder, and when it's complete, rename it to `1001.json`. A file that's overwritten in place can be read as a mix of its two versions, and waive a charge that neither does. A claim that's added or replaced during a run may not show until the next one.
+
 | Name | What it is |
 |-|-|
 | `decide_folder(folder, as_of)` | Returns an `Entry` for each file, in order of name. Hidden files, whose names begin with a dot, are passed over, and a subfolder is reported as unreadable. So is a file of more than 64 MiB, unless you pass another limit as `max_file_bytes`. It fails only if the folder can't be listed or the task is canceled. |
@@ -149,7 +154,7 @@ Records and folders:
 - They assume the claims of Stet's standard library, which says what a JSON text means and how dates are numbered.
 - They take a valid record's dates at their word. An issue date that's too early, though not before 1971-01-01, can let a first-year claim qualify. A stay that's left open by mistake, with no later admission or discharge, counts as time in a facility up to `as_of`. One with a wrong discharge within the 10,000 days counts up to that discharge or `as_of`, even past a later admission.
 - They take each file to list all of its contract's stays.
-- They start from what the listing and the reads return, so they don't cover a file that changes meanwhile.
+- They start from what the listing and the reads return, so they don't cover a file or a folder that changes meanwhile.
 - They assume that memory doesn't run out. A file within the limit is read whole, and deciding it can take about six times its size. Every decision is kept until the whole folder is done.
 - A `Decision` or an `Entry` that you build yourself is printed as it stands. Nothing checks its verdict against its findings, or its totals against its answers.
 
