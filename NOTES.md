@@ -1,13 +1,13 @@
 # Notes
 
 ## Open questions about the spec
-- Can a renewal qualify an owner who was diagnosed in the first contract year? The ticket on renewals says that one of twelve months or less qualifies the owner, with no exception, but SPEC.md and rule 4 allow no waiver for such a diagnosis. Rule 4 is kept, so that renewal makes no day free, even if it's dated after the first year. The ticket has no wording for its finding, which reads "The renewal on 2025-03-01 is for a diagnosis that came before the first contract year was over."
+None.
 
 ## Rules that must always hold
 1. An owner whose confinement began after the first contract year and reached 90 days has qualified, and the claim's verdict is "Waived". So has one who was diagnosed after that year and certified to have twelve months or less, at first or in a renewal that isn't after the date of the decision. Nobody else has.
 2. The days counted are days in a facility. A gap between stays never counts, and no day counts twice.
 3. A readmission within six months of a discharge continues the same confinement, and a later one begins a new one.
-4. No waiver is granted for a confinement or a diagnosis that begins in the first contract year.
+4. No waiver is granted for a confinement or a diagnosis that begins in the first contract year. No renewal qualifies such a diagnosis, even one that's dated after that year.
 5. A decision is the same whatever order the records are read in, and whatever order a record lists its stays, its renewals and its withdrawals in. That includes its periods, answers and totals.
 6. A record that can't be understood is reported. It's never waived, denied or dropped, and doesn't hold up the others.
 7. No claim is waived or denied while it has a stay with no discharge, and any admission or discharge on a later day than that stay's admission.

@@ -112,6 +112,14 @@ test "a renewal never qualifies a diagnosis from the first year" {
   expect answer_on("2025-03-01", record) == unqualified
 }
 
+test "so a charge in the year after that renewal is due" {
+  record = renewed([renewal("2025-03-01", 6)], months: 18, diagnosed: "2022-12-31")
+  expect "{charged(record, "2025-09-01")}"
+    == "Denied. The diagnosis on 2022-12-31 came before the first contract year was over."
+      + " The renewal on 2025-03-01 is for a diagnosis that came before the first contract year"
+      + " was over. Charges: $0.00 waived, $1,500.00 due, $0.00 pending."
+}
+
 test "findings are in order of date and then of months, and a repeated renewal has two" {
   (short, long) = (renewal("2025-03-01", 6), renewal("2025-03-01", 13))
   (first, future) = (renewal("2024-06-01", 24), renewal("2026-01-02", 0))
