@@ -415,8 +415,6 @@ proof fn a_start_frees_a_year(record: Record, as_of: Date, start: Date, date: Da
 
   claim free_days.is_in_a_free_year(decision.illness_starts(record, as_of), epoch_day(date))
 
-  prove decision.illness_starts(record, as_of).has(start)
-
   dates.twelve_months_last_a_year(start, date)
 }
 

@@ -270,6 +270,8 @@ proof fn no_free_day_begins_later(history: History, as_of: Date, day: Int) {
   periods = history.periods
   if periods.first_where(each => history.confinement_frees(each.admitted, day)) is some(first) {
     prove days_in_facility(periods, day - 1, day) == 0
+
+    // The day before added nothing to the count, so the same confinement had its 90 days by then.
     prove history.confinement_frees(first.admitted, day - 1)
   }
 }
