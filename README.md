@@ -153,13 +153,12 @@ Records and folders:
 ## Where the proofs stop
 - They assume the claims of Stet's standard library, which says what a JSON text means and how dates are numbered.
 - They take a valid record's dates at their word. An issue date that's too early, though not before 1971-01-01, can let a first-year claim qualify. A stay that's left open by mistake, with no later admission or discharge, counts as time in a facility up to `as_of`. One with a wrong discharge within the 10,000 days counts up to that discharge or `as_of`, even past a later admission.
-- They take each file to list all of its contract's stays.
 - They start from what the listing and the reads return, so they don't cover a file or a folder that changes meanwhile.
 - They assume that memory doesn't run out. A file within the limit is read whole, and deciding it can take about six times its size. Every decision is kept until the whole folder is done.
 - A `Decision` or an `Entry` that you build yourself is printed as it stands. Nothing checks its verdict against its findings, or its totals against its answers.
 
 ## What's checked at run time
-- A record's own rules, which are listed under "A claim record", are checked whenever one is read or built. Unknown fields are refused only by `decide_folder` and `json.decode_strict`.
+- A record's own rules, which are listed under "A claim record", are checked whenever one is read or built. Unknown fields are refused only by `decide_folder` and `json.decode_strict`. Nothing checks that a file lists all of its contract's stays.
 
 ## What's only tested
 - The JSON format's field names, which of them are optional, the largest number that it holds, and the wording of a refusal.
