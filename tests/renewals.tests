@@ -2,11 +2,9 @@
 // 2026-01-01. The illness was diagnosed on 2024-03-10 and certified at 9 months, unless a test
 // says otherwise.
 
-import waivers { Certification, Decision, Months, Record, Renewal, Withdrawal }
-import ../helpers { date, stay }
-
-fn renewal(certified: Str, months: Months) -> Renewal {
-  Renewal { certified: date(certified), life_expectancy_months: months }
+import waivers { Months, Record, Renewal }
+import ../helpers {
+  answer_on, charge, date, decided, free, illness, record_of, renewal, stay, unqualified,
 }
 
 fn renewed(
@@ -14,37 +12,15 @@ fn renewed(
   months: Months = 9,
   diagnosed: Str = "2024-03-10",
 ) -> Record {
-  certification = Certification {
-    diagnosed: date(diagnosed),
-    life_expectancy_months: months,
-    renewals,
-  }
-
-  Record { issued: date("2022-01-01"), certification }
-}
-
-fn decided(record: Record) -> Decision { waivers.decide(record, date("2026-01-01")) }
-
-// What's printed after "Withdrawals are free".
-fn free(record: Record) -> Text {
-  "{decided(record)}".cut_text(" Withdrawals are free ").1 else "never"
-}
-
-fn charged(record: Record, day: Str) -> Decision {
-  decided(Record { ..record, withdrawals: [Withdrawal { date: date(day), charge_cents: 150_000 }] })
-}
-
-// What's printed after "The charge of $1,500.00 on" that day.
-fn answer_on(day: Str, record: Record) -> Text {
-  "{charged(record, day).answers[0]}".trim_prefix("The charge of $1,500.00 on {day} ")
+  record_of([], illness(diagnosed, months, renewals))
 }
 
 const for_the_illness = "is waived for the illness diagnosed on 2024-03-10."
-const unqualified = "is due. The owner hadn't qualified."
 
 test "a renewal waives a charge that would have been due" {
   record = renewed([renewal("2025-03-01", 6)])
-  expect "{charged(record, "2025-09-01")}"
+  charged = Record { ..record, withdrawals: [charge("2025-09-01", 150_000)] }
+  expect "{decided(charged)}"
     == "Waived. The illness diagnosed on 2024-03-10 has a life expectancy of 9 months."
       + " The renewal on 2025-03-01 gives a life expectancy of 6 months."
       + " Withdrawals are free from 2024-03-10 through 2026-03-01."
@@ -114,7 +90,8 @@ test "a renewal never qualifies a diagnosis from the first year" {
 
 test "so a charge in the year after that renewal is due" {
   record = renewed([renewal("2025-03-01", 6)], months: 18, diagnosed: "2022-12-31")
-  expect "{charged(record, "2025-09-01")}"
+  charged = Record { ..record, withdrawals: [charge("2025-09-01", 150_000)] }
+  expect "{decided(charged)}"
     == "Denied. The diagnosis on 2022-12-31 came before the first contract year was over."
       + " The renewal on 2025-03-01 is for a diagnosis that came before the first contract year"
       + " was over. Charges: $0.00 waived, $1,500.00 due, $0.00 pending."
@@ -142,6 +119,6 @@ test "a confinement is the ground on a day that a renewal frees too" {
 }
 
 test "a renewal's period stops where the calendar does" {
-  decision = waivers.decide(renewed([renewal("9999-06-01", 6)], months: 18), date("9999-12-31"))
+  decision = decided(renewed([renewal("9999-06-01", 6)], months: 18), as_of: "9999-12-31")
   expect "{decision}".ends_with(" Withdrawals are free from 9999-06-01 through 9999-12-31.")
 }

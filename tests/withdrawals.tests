@@ -2,32 +2,14 @@
 // 2022-01-01.
 
 import json
-import waivers { Certification, Cents, Decision, Record, Withdrawal }
-import ../helpers { date, stay }
+import waivers { Decision, Record, Withdrawal }
+import ../helpers { answer_on, charge, decided, free, illness, record_of, unqualified }
 
 const the_stay = "2024-01-01 2024-04-15"
 
-fn decided(
-  stays: [Str],
-  diagnosed: Str? = none,
-  take withdrawals: List<Withdrawal> = [],
-  as_of: Str = "2026-01-01",
-) -> Decision {
-  certification =
-    diagnosed.map(day => Certification { diagnosed: date(day), life_expectancy_months: 6 })
-
-  record = Record { issued: date("2022-01-01"), stays: stays.map(stay), certification, withdrawals }
-  waivers.decide(record, date(as_of))
-}
-
-// What's printed after "Withdrawals are free".
-fn free(decision: Decision) -> Text {
-  "{decision}".cut_text(" Withdrawals are free ").1 else "never"
-}
-
 test "a stay from long ago is still waived, and says when that ran out" {
-  record = Record { issued: date("2005-01-01"), stays: [stay("2008-01-01 2008-05-01")] }
-  expect "{waivers.decide(record, date("2026-01-01"))}"
+  record = record_of(["2008-01-01 2008-05-01"], issued: "2005-01-01")
+  expect "{decided(record)}"
     == "Waived. The confinement from 2008-01-01 reached 90 days on 2008-03-30, and has 121 in all."
       + " Withdrawals are free from 2008-03-31 through 2008-07-30."
 }
@@ -35,70 +17,67 @@ test "a stay from long ago is still waived, and says when that ran out" {
 test "a list of withdrawals may be empty or left out" {
   start = `{"issued":"2005-01-01","stays":[{"admitted":"2008-01-01","discharged":"2008-05-01"}]`
   expect json.decode_strict<Record>(start + each("}", `,"withdrawals":[]}`))
-    == Record { issued: date("2005-01-01"), stays: [stay("2008-01-01 2008-05-01")] }
+    == record_of(["2008-01-01 2008-05-01"], issued: "2005-01-01")
 }
 
 test "a long bridged gap isn't free, and the readmission is free at once" {
-  expect free(decided([the_stay, "2024-10-15 2024-10-20"]))
+  expect free(record_of([the_stay, "2024-10-15 2024-10-20"]))
     == "from 2024-03-31 through 2024-07-14, and from 2024-10-15 through 2025-01-18."
 }
 
 test "a readmission that isn't bridged frees nothing, even while it lasts" {
-  expect free(decided([the_stay, each("2024-10-16 2024-10-20", "2025-12-01")]))
+  expect free(record_of([the_stay, each("2024-10-16 2024-10-20", "2025-12-01")]))
     == "from 2024-03-31 through 2024-07-14."
 }
 
 test "a stay of no days has a discharge like any other" {
-  expect free(decided([the_stay, "2024-10-15 2024-10-15", "2025-04-15 2025-04-15"]))
+  expect free(record_of([the_stay, "2024-10-15 2024-10-15", "2025-04-15 2025-04-15"]))
     == "from 2024-03-31 through 2024-07-14, and from 2024-10-15 through 2025-01-13,"
       + " and from 2025-04-15 through 2025-07-14."
 }
 
 test "a discharge before the ninetieth day frees nothing before that day" {
-  expect free(decided(["2024-01-01 2024-03-30", "2024-04-10 2024-04-11"]))
+  expect free(record_of(["2024-01-01 2024-03-30", "2024-04-10 2024-04-11"]))
     == "from 2024-04-11 through 2024-07-10."
 }
 
 test "the last period has no end while the owner is in a facility" {
-  expect free(decided([each("2025-10-03", "2025-10-03 2026-01-02", "2025-10-03 2026-02-01")]))
+  expect free(record_of([each("2025-10-03", "2025-10-03 2026-01-02", "2025-10-03 2026-02-01")]))
     == "from 2026-01-01 with no end yet."
-  expect free(decided(["2025-10-03 2026-01-01"])) == "from 2026-01-01 through 2026-04-01."
+  expect free(record_of(["2025-10-03 2026-01-01"])) == "from 2026-01-01 through 2026-04-01."
 }
 
 test "a readmission counts on the date of the decision, and not after it" {
   ended = "2025-04-01 2025-08-01"
-  expect free(decided([ended, "2026-01-01"]))
+  expect free(record_of([ended, "2026-01-01"]))
     == "from 2025-06-30 through 2025-10-30, and from 2026-01-01 with no end yet."
-  expect free(decided([ended, "2026-01-02"])) == "from 2025-06-30 through 2025-10-30."
+  expect free(record_of([ended, "2026-01-02"])) == "from 2025-06-30 through 2025-10-30."
 }
 
 test "an illness is free for twelve calendar months" {
-  expect free(decided([], "2024-02-29")) == "from 2024-02-29 through 2025-02-28."
-  expect free(decided([], each("2022-12-31", "2026-01-02"))) == "never"
+  expect free(record_of([], illness("2024-02-29"))) == "from 2024-02-29 through 2025-02-28."
+  expect free(record_of([], illness(each("2022-12-31", "2026-01-02")))) == "never"
 }
 
 test "an illness's period has an end, unless the owner is in a confinement that qualifies" {
-  expect free(decided([each("2025-10-04", "2022-12-31")], "2025-12-01"))
+  expect free(record_of([each("2025-10-04", "2022-12-31")], illness("2025-12-01")))
     == "from 2025-12-01 through 2026-12-01."
-  expect free(decided(["2025-10-03"], "2025-12-01")) == "from 2025-12-01 with no end yet."
+  expect free(record_of(["2025-10-03"], illness("2025-12-01")))
+    == "from 2025-12-01 with no end yet."
 }
 
 test "periods that overlap or touch are joined" {
-  expect free(decided([the_stay], "2024-07-01")) == "from 2024-03-31 through 2025-07-01."
-  expect free(decided([the_stay], "2024-07-15")) == "from 2024-03-31 through 2025-07-15."
-  expect free(decided([the_stay], "2024-07-16"))
+  expect free(record_of([the_stay], illness("2024-07-01"))) == "from 2024-03-31 through 2025-07-01."
+  expect free(record_of([the_stay], illness("2024-07-15"))) == "from 2024-03-31 through 2025-07-15."
+  expect free(record_of([the_stay], illness("2024-07-16")))
     == "from 2024-03-31 through 2024-07-14, and from 2024-07-16 through 2025-07-16."
 }
 
 test "a period stops where the calendar does" {
-  expect free(decided(["9999-08-01 9999-12-01"], as_of: "9999-12-31"))
+  expect free(record_of(["9999-08-01 9999-12-01"]), as_of: "9999-12-31")
     == "from 9999-10-30 through 9999-12-31."
-  expect free(decided([], "9999-12-31", as_of: "9999-12-31"))
+  expect free(record_of([], illness("9999-12-31")), as_of: "9999-12-31")
     == "from 9999-12-31 through 9999-12-31."
-}
-
-fn charge(day: Str, charge_cents: Cents = 10_000) -> Withdrawal {
-  Withdrawal { date: date(day), charge_cents }
 }
 
 fn lines(decision: Decision) -> List<Text> {
@@ -107,15 +86,8 @@ fn lines(decision: Decision) -> List<Text> {
   found
 }
 
-// What's printed after "The charge of $100.00 on" that day.
-fn answer_on(day: Str, stays: [Str], diagnosed: Str? = none) -> Text {
-  [answer] = decided(stays, diagnosed, [charge(day)]).answers else panic("a charge has one answer")
-  "{answer}".trim_prefix("The charge of $100.00 on {day} ")
-}
-
 const for_the_stay = "is waived for the confinement from 2024-01-01."
 const after_the_stay = "is due. The last free day was 2024-07-14."
-const unqualified = "is due. The owner hadn't qualified."
 
 test "each charge is answered in order of date, and they're added up" {
   withdrawals: List<Withdrawal> = [
@@ -125,7 +97,7 @@ test "each charge is answered in order of date, and they're added up" {
     charge("2024-03-31", 20_000),
   ]
 
-  expect lines(decided([the_stay], withdrawals: withdrawals)) == [
+  expect lines(decided(record_of([the_stay], withdrawals: withdrawals))) == [
     "Waived. The confinement from 2024-01-01 reached 90 days on 2024-03-30, and has 105 in all."
       + " Withdrawals are free from 2024-03-31 through 2024-07-14."
       + " Charges: $1,450.00 waived, $900.05 due, $0.00 pending.",
@@ -137,16 +109,17 @@ test "each charge is answered in order of date, and they're added up" {
 }
 
 test "a charge is due in a long gap, and waived on a readmission only if that's bridged" {
-  expect answer_on("2024-10-14", [the_stay, "2024-10-15 2024-10-20"]) == after_the_stay
-  expect answer_on("2024-10-15", [the_stay, "2024-10-15 2024-10-20"]) == for_the_stay
-  expect answer_on("2024-10-16", [the_stay, "2024-10-16 2024-10-20"]) == after_the_stay
+  expect answer_on("2024-10-14", record_of([the_stay, "2024-10-15 2024-10-20"])) == after_the_stay
+  expect answer_on("2024-10-15", record_of([the_stay, "2024-10-15 2024-10-20"])) == for_the_stay
+  expect answer_on("2024-10-16", record_of([the_stay, "2024-10-16 2024-10-20"])) == after_the_stay
 }
 
 test "a later confinement has its own 90 days to serve, and is its own ground" {
   stays = [the_stay, "2025-01-01 2025-05-01"]
-  expect answer_on("2024-07-14", stays) == for_the_stay
-  expect answer_on("2025-03-31", stays) == after_the_stay
-  expect answer_on("2025-04-01", stays) == "is waived for the confinement from 2025-01-01."
+  expect answer_on("2024-07-14", record_of(stays)) == for_the_stay
+  expect answer_on("2025-03-31", record_of(stays)) == after_the_stay
+  expect answer_on("2025-04-01", record_of(stays))
+    == "is waived for the confinement from 2025-01-01."
 }
 
 test "a charge after the date of the decision is pending, even on a free day" {
@@ -157,7 +130,7 @@ test "a charge after the date of the decision is pending, even on a free day" {
   )
 
   withdrawals: List<Withdrawal> = [charge("2026-01-01"), charge("2026-01-02"), charge("2026-01-01")]
-  expect lines(decided(["2025-10-03{discharged}"], withdrawals: withdrawals)) == [
+  expect lines(decided(record_of(["2025-10-03{discharged}"], withdrawals: withdrawals))) == [
     "Waived. The confinement from 2025-10-03 reached 90 days on 2025-12-31, and has 90 in all."
       + " Withdrawals are free from 2026-01-01 {end}."
       + " Charges: $200.00 waived, $0.00 due, $100.00 pending.",
@@ -168,35 +141,37 @@ test "a charge after the date of the decision is pending, even on a free day" {
 }
 
 test "a charge is waived for an illness from its diagnosis through twelve months later" {
-  expect answer_on("2024-02-28", [], "2024-02-29") == unqualified
-  expect answer_on(each("2024-02-29", "2025-02-28"), [], "2024-02-29")
+  expect answer_on("2024-02-28", record_of([], illness("2024-02-29"))) == unqualified
+  expect answer_on(each("2024-02-29", "2025-02-28"), record_of([], illness("2024-02-29")))
     == "is waived for the illness diagnosed on 2024-02-29."
-  expect answer_on("2025-03-01", [], "2024-02-29") == "is due. The last free day was 2025-02-28."
+  expect answer_on("2025-03-01", record_of([], illness("2024-02-29")))
+    == "is due. The last free day was 2025-02-28."
 }
 
 test "the confinement is the ground if both apply" {
-  expect answer_on("2024-07-14", [the_stay], "2024-07-01") == for_the_stay
-  expect answer_on("2024-07-15", [the_stay], "2024-07-01")
+  expect answer_on("2024-07-14", record_of([the_stay], illness("2024-07-01"))) == for_the_stay
+  expect answer_on("2024-07-15", record_of([the_stay], illness("2024-07-01")))
     == "is waived for the illness diagnosed on 2024-07-01."
 }
 
 test "a denied claim ends with its totals too" {
   totals = " Charges: $0.00 waived, $100.00 due, $0.00 pending."
-  expect "{decided(["2022-12-31"], withdrawals: [charge("2025-01-01")])}"
+  expect "{decided(record_of(["2022-12-31"], withdrawals: [charge("2025-01-01")]))}"
     == "Denied. The confinement from 2022-12-31 began before the first contract year was over."
       + totals
-  expect "{decided([], withdrawals: [charge("2025-01-01")])}"
+  expect "{decided(record_of([], withdrawals: [charge("2025-01-01")]))}"
     == "Denied. The record has no stay and no certification." + totals
 }
 
 test "a charge of nothing on the day of issue is due, and has its totals" {
-  decision = decided([the_stay], withdrawals: [charge("2022-01-01", 0)])
+  decision = decided(record_of([the_stay], withdrawals: [charge("2022-01-01", 0)]))
   expect "{decision}".ends_with(" Charges: $0.00 waived, $0.00 due, $0.00 pending.")
   expect lines(decision)[1] == "The charge of $0.00 on 2022-01-01 {unqualified}"
 }
 
 test "charges on the same day are in order of size" {
   withdrawals = [7, 10_000_000_000, 0, 7].map(cents => charge("2024-01-01", cents))
-  expect decided([], withdrawals: withdrawals).answers.map(answer => answer.withdrawal.charge_cents)
+  expect decided(record_of([], withdrawals: withdrawals)).answers
+      .map(answer => answer.withdrawal.charge_cents)
     == [0, 7, 7, 10_000_000_000]
 }
