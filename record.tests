@@ -1,6 +1,5 @@
 import ./helpers { date }
-
-fn with_stays(stays: Str) -> Record { parse(`{"issued":"2020-01-15","stays":[` + stays + "]}") }
+import ./record_json { written, written_charge, written_illness, written_renewal }
 
 fn refusal(text: Str) -> Text {
   _ = parse(text) catch e { return "{e}" }
@@ -45,69 +44,66 @@ expect parse("\u{feff}" + `{"issued":"2020-01-15"}`) == Record { issued: date("2
 test "a record needs one real issue date" {
   expect refusal("") == "must be JSON, but is empty"
   expect refusal(`{}`) == `"issued": is needed`
-  expect refusal(`{"issued":"2021-02-29"}`) == `"issued": must be a date, such as 2026-01-02`
+  expect refusal(written(issued: "2021-02-29")) == `"issued": must be a date, such as 2026-01-02`
   expect refusal(`{"issued":"2020-01-15","issued":"2010-01-15"}`) == `"issued": appears twice`
 }
 
-fn stay_refusal(stay: Str) -> Text { refusal(`{"issued":"2020-01-15","stays":[` + stay + "]}") }
-
 test "a bad discharge isn't taken for an open stay" {
-  expect stay_refusal(`{"admitted":"2024-01-02","discharge":"2024-01-03"}`)
+  expect refusal(written(["2024-01-02 2024-01-03"]).replace("discharged", "discharge"))
     == `"stays[0]": line 1: discharge isn't allowed here. Did you mean discharged?`
-  expect stay_refusal(`{"admitted":"2024-01-02","discharged":"2024-01-01"}`)
+  expect refusal(written(["2024-01-02 2024-01-01"]))
     == `"stays[0]": has a discharge before its admission`
-  expect stay_refusal(`{"admitted":"2024-01-02","discharged":""}`)
+
+  // The space gives the stay a discharge of "".
+  expect refusal(written(["2024-01-02 "]))
     == `"stays[0].discharged": must be a date, such as 2026-01-02`
 }
 
 test "a certification needs a whole number of months" {
-  start = `{"issued":"2020-01-15","certification":{"diagnosed":"2024-01-02"`
-  field = `"certification.life_expectancy_months": `
-  expect refusal(start + `}}`) == field + "is needed"
-  expect refusal(start + `,"life_expectancy_months":-1}}`) == field + "must be at least 0"
-  expect refusal(start + `,"life_expectancy_months":12.5}}`) == field + "must be a whole number"
-  expect refusal(start + `,"life_expectancy_months":9223372036854775808}}`)
-    == field + "is out of range"
+  (certification, reason) = each(
+    (`{"diagnosed":"2024-01-02"}`, "is needed"),
+    (written_illness("2024-01-02", "-1"), "must be at least 0"),
+    (written_illness("2024-01-02", "12.5"), "must be a whole number"),
+    (written_illness("2024-01-02", "9223372036854775808"), "is out of range"),
+  )
+
+  expect refusal(written([], certification)) == `"certification.life_expectancy_months": ` + reason
 }
 
-const certified =
-  `{"issued":"2022-01-01","certification":{"diagnosed":"2024-03-10","life_expectancy_months":9`
-
 test "a list of renewals may be empty or left out" {
-  expect parse(certified + each("}}", `,"renewals":[]}}`)).certification
+  empty = `{"diagnosed":"2024-03-10","life_expectancy_months":9,"renewals":[]}`
+  expect parse(written([], each(written_illness("2024-03-10", "9"), empty))).certification
     == Certification { diagnosed: date("2024-03-10"), life_expectancy_months: 9 }
 }
 
-fn renewal_refusal(renewal: Str) -> Text { refusal(certified + `,"renewals":[` + renewal + "]}}") }
+fn renewal_refusal(renewals: [Str]) -> Text {
+  refusal(written([], written_illness("2024-03-10", "9", renewals)))
+}
 
 test "a renewal needs a date and a whole number of months, and has no other field" {
-  start = `{"certified":"2025-03-01"`
   field = `"certification.renewals[0].life_expectancy_months": `
-  expect renewal_refusal(start + "}") == field + "is needed"
-  expect renewal_refusal(start + `,"life_expectancy_months":-1}`) == field + "must be at least 0"
-  expect renewal_refusal(start + `,"life_expectancy_months":6.5}`)
-    == field + "must be a whole number"
-  expect renewal_refusal(`{"life_expectancy_months":6}`)
+  expect renewal_refusal([`{"certified":"2025-03-01"}`]) == field + "is needed"
+  expect renewal_refusal([written_renewal("2025-03-01", "-1")]) == field + "must be at least 0"
+  expect renewal_refusal([written_renewal("2025-03-01", "6.5")]) == field + "must be a whole number"
+  expect renewal_refusal([`{"life_expectancy_months":6}`])
     == `"certification.renewals[0].certified": is needed`
-  expect renewal_refusal(start + `,"life_expectancy_months":6,"renewals":[]}`)
+  expect renewal_refusal([`{"certified":"2025-03-01","life_expectancy_months":6,"renewals":[]}`])
     == `"certification.renewals[0]": line 1: the name at column 158 isn't allowed here`
 }
 
 test "a renewal can be made on the day of the diagnosis, but no earlier" {
-  same_day = `{"certified":"2024-03-10","life_expectancy_months":6}`
-  early = `{"certified":"2024-03-09","life_expectancy_months":` + each("6}", "24}")
-  expect renewal_refusal(same_day) == "accepted"
-  expect renewal_refusal(each(early, "{same_day},{early}", "{early},{same_day}"))
-    == `"certification": has a renewal before its diagnosis`
+  same_day = written_renewal("2024-03-10", "6")
+  early = written_renewal("2024-03-09", each("6", "24"))
+  too_early = `"certification": has a renewal before its diagnosis`
+  expect renewal_refusal([same_day]) == "accepted"
+  expect renewal_refusal([early]) == too_early
+  expect renewal_refusal([same_day, early]) == too_early
+  expect renewal_refusal([early, same_day]) == too_early
 }
 
-fn withdrawal_refusal(withdrawal: Str) -> Text {
-  refusal(`{"issued":"2022-01-01","withdrawals":[` + withdrawal + "]}")
-}
+fn withdrawal_refusal(withdrawals: [Str]) -> Text { refusal(written(withdrawals: withdrawals)) }
 
-fn charge_refusal(cents: Str) -> Text {
-  withdrawal_refusal(`{"date":"2024-03-31","charge_cents":` + cents + "}")
-}
+fn charge_refusal(cents: Str) -> Text { withdrawal_refusal([written_charge("2024-03-31", cents)]) }
 
 test "a charge is a whole number of cents, from 0 to 10,000,000,000" {
   field = `"withdrawals[0].charge_cents": `
@@ -118,48 +114,37 @@ test "a charge is a whole number of cents, from 0 to 10,000,000,000" {
 }
 
 test "a withdrawal needs a date and a charge, and has no other field" {
-  expect withdrawal_refusal(`{"date":"2024-03-31"}`) == `"withdrawals[0].charge_cents": is needed`
-  expect withdrawal_refusal(`{"charge_cents":1}`) == `"withdrawals[0].date": is needed`
-  expect withdrawal_refusal(`{"date":"2024-03-31","charge_cents":1,"amount":9}`)
+  expect withdrawal_refusal([`{"date":"2024-03-31"}`]) == `"withdrawals[0].charge_cents": is needed`
+  expect withdrawal_refusal([`{"charge_cents":1}`]) == `"withdrawals[0].date": is needed`
+  expect withdrawal_refusal([`{"date":"2024-03-31","charge_cents":1,"amount":9}`])
     == `"withdrawals[0]": line 1: the name at column 77 isn't allowed here`
 }
 
 test "a withdrawal can be made on the day of issue, but no earlier" {
-  on_issue = `{"date":"2022-01-01","charge_cents":0}`
-  early = `{"date":"2021-12-31","charge_cents":0}`
-  expect withdrawal_refusal(on_issue) == "accepted"
-  expect withdrawal_refusal(each(early, "{on_issue},{early}", "{early},{on_issue}"))
-    == "has a withdrawal before the contract was issued"
+  on_issue = written_charge("2022-01-01", "0")
+  early = written_charge("2021-12-31", "0")
+  too_early = "has a withdrawal before the contract was issued"
+  expect withdrawal_refusal([on_issue]) == "accepted"
+  expect withdrawal_refusal([early]) == too_early
+  expect withdrawal_refusal([on_issue, early]) == too_early
+  expect withdrawal_refusal([early, on_issue]) == too_early
 }
 
 test "an open stay is refused if another has begun or ended since" {
-  later = each(
-    `{"admitted":"2024-06-01"}`,
-    `{"admitted":"2024-06-01","discharged":"2024-06-01"}`,
-    `{"admitted":"2024-01-01","discharged":"2024-01-02"}`,
-    `{"admitted":"2023-12-01","discharged":"2024-01-02"}`,
-  )
-
-  open = `{"admitted":"2024-01-01"}`
-  expect stay_refusal(each("{open},{later}", "{later},{open}"))
+  later =
+    each("2024-06-01", "2024-06-01 2024-06-01", "2024-01-01 2024-01-02", "2023-12-01 2024-01-02")
+  open = "2024-01-01"
+  expect refusal(written(each([open, later], [later, open])))
     == "has a stay with no discharge, although another was admitted or discharged after it began"
 }
 
 test "an open stay may be repeated, or follow a transfer" {
-  other = each(
-    `{"admitted":"2024-01-01"}`,
-    `{"admitted":"2024-01-01","discharged":"2024-01-01"}`,
-    `{"admitted":"2023-12-01","discharged":"2024-01-01"}`,
-  )
-
-  expect with_stays(`{"admitted":"2024-01-01"},` + other).stays.size == 2
+  other = each("2024-01-01", "2024-01-01 2024-01-01", "2023-12-01 2024-01-01")
+  expect parse(written(["2024-01-01", other])).stays.size == 2
 }
 
 test "a stay only runs up to the date of the decision" {
-  record = with_stays(
-    each(`{"admitted":"2024-01-01"}`, `{"admitted":"2024-01-01","discharged":"2051-05-19"}`)
-  )
-
+  record = parse(written([each("2024-01-01", "2024-01-01 2051-05-19")]))
   expect record.periods(date("2023-12-31")).is_empty()
   expect record.periods(date("2024-03-01"))
     == [Period { admitted: date("2024-01-01"), discharged: date("2024-03-01") }]

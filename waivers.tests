@@ -1,14 +1,12 @@
 import system { FakeDisk }
 import tasks
 import ./helpers { date }
+import ./record_json { written, written_charge, written_illness, written_renewal }
 
 with Fs, Disk, FileInfo, FileControl = FakeDisk.new()
 
-const long_stay =
-  `{"issued":"2020-01-15","stays":[{"admitted":"2024-01-01","discharged":"2024-04-01"}]}`
-
-const short_stay =
-  `{"issued":"2020-01-15","stays":[{"admitted":"2024-04-01","discharged":"2024-06-01"}]}`
+const long_stay = written(["2024-01-01 2024-04-01"], issued: "2020-01-15")
+const short_stay = written(["2024-04-01 2024-06-01"], issued: "2020-01-15")
 
 const waived =
   "Waived. The confinement from 2024-01-01 reached 90 days on 2024-03-30, and has 91 in all."
@@ -55,7 +53,7 @@ test "names are in order of their bytes" {
 }
 
 test "whatever can't be decided is reported, and the rest are still decided" {
-  put("a.json", `{"issued":"2020-02-30"}`)
+  put("a.json", written(issued: "2020-02-30"))
   put("b.json", long_stay)
   Fs.denied.push("b.json")
   put("c/inner.json", long_stay)
@@ -68,18 +66,6 @@ test "whatever can't be decided is reported, and the rest are still decided" {
     "d.txt: Not decided. The record isn't valid: must be JSON, but is empty",
     "e.JSON: {waived}",
   ]
-}
-
-// Takes stays such as "2024-01-01 2024-02-01", or just the admission of one that's open. It writes
-// them as they stand, even if they break a record's rules.
-fn written(stays: [Str]) -> Text {
-  listed = stays.map(stay => {
-    (admitted, discharged) = stay.cut(' ')
-    discharge = if discharged is some(day) { `,"discharged":"` + day + `"` } else { "" }
-    `{"admitted":"` + admitted + `"` + discharge + "}"
-  })
-
-  `{"issued":"2022-01-01","stays":[` + listed.join(",") + "]}"
 }
 
 const invalid = "Not decided. The record isn't valid:"
@@ -120,17 +106,7 @@ test "a stand-in discharge isn't decided, and holds up no other claim" {
 
 test "a mistyped year of discharge isn't decided, even with a certification that qualifies" {
   put("a.json", written(["2024-01-01 2204-01-20"]))
-  put(
-    "b.json",
-    `
-      {
-        "issued": "2022-01-01",
-        "stays": [{"admitted": "2024-01-01", "discharged": "2204-01-20"}],
-        "certification": {"diagnosed": "2025-03-01", "life_expectancy_months": 6}
-      }
-      `,
-  )
-
+  put("b.json", written(["2024-01-01 2204-01-20"], written_illness("2025-03-01", "6")))
   expect register() == ["a.json: {invalid} {too_far}", "b.json: {invalid} {too_far}"]
 }
 
@@ -158,35 +134,35 @@ test "a slip of entry is refused whatever the date of the decision" {
     == ["a.json: {invalid} {left_open}", "b.json: {invalid} {too_far}"]
 }
 
-// A record with these fields after its issue date.
-fn issued_on(issued: Str, fields: [Str]) -> Text {
-  `{"issued":"` + issued + `"` + fields.map(field => ",{field}").join("") + "}"
+// The stay and its charge fall in the first year of a contract from 2022-01-01.
+fn charged_in_2022(issued: Str) -> Text {
+  written(
+    ["2022-02-01 2022-06-01"],
+    withdrawals: [written_charge("2022-06-01", "150000")],
+    issued: issued,
+  )
 }
 
-const early_stay = `"stays":[{"admitted":"2022-02-01","discharged":"2022-06-01"}]`
-const early_charge = `"withdrawals":[{"date":"2022-06-01","charge_cents":150000}]`
 const too_old = "has an issue date before 1971-01-01"
 
 test "a stand-in issue date isn't decided, and holds up no other claim" {
   issued = each("0001-01-01", "0022-01-01", "1900-01-01", "1970-01-01", "1970-12-31")
-  put("a.json", issued_on(issued, [early_stay, early_charge]))
+  put("a.json", charged_in_2022(issued))
   put("b.json", long_stay)
   expect register() == ["a.json: {invalid} {too_old}", "b.json: {waived}"]
 }
 
 test "it's refused whatever else the record holds, and whatever the date of the decision" {
-  illness = `"certification":{"diagnosed":"2024-03-10","life_expectancy_months":6}`
-  put("a.json", issued_on("1970-12-31", []))
-  put("b.json", issued_on("1970-12-31", [illness]))
+  put("a.json", written(issued: "1970-12-31"))
+  put("b.json", written([], written_illness("2024-03-10", "6"), issued: "1970-12-31"))
   expect register(as_of: each("2026-01-01", "1970-12-31"))
     == ["a.json: {invalid} {too_old}", "b.json: {invalid} {too_old}"]
 }
 
 test "an issue date is believed from 1971-01-01 on, and a stay may be earlier" {
-  stay_in_1970 = `"stays":[{"admitted":"1970-06-01","discharged":"1970-12-01"}]`
-  put("a.json", issued_on("1971-01-01", [early_stay, early_charge]))
-  put("b.json", issued_on("2022-01-01", [early_stay, early_charge]))
-  put("c.json", issued_on("1971-01-01", [stay_in_1970]))
+  put("a.json", charged_in_2022("1971-01-01"))
+  put("b.json", charged_in_2022("2022-01-01"))
+  put("c.json", written(["1970-06-01 1970-12-01"], issued: "1971-01-01"))
   expect register() == [
     "a.json: Waived. The confinement from 2022-02-01 reached 90 days on 2022-05-01, and has 120 in all."
       + " Withdrawals are free from 2022-05-02 through 2022-08-30."
@@ -197,61 +173,51 @@ test "an issue date is believed from 1971-01-01 on, and a stay may be earlier" {
   ]
 }
 
+const stay_of_105_days = "2024-01-01 2024-04-15"
+
 test "a bad withdrawal isn't decided, and holds up no other claim" {
   field = `"withdrawals[0].charge_cents":`
   (withdrawal, reason) = each(
-    (`"date":"2021-12-31","charge_cents":1`, "has a withdrawal before the contract was issued"),
-    (`"date":"2024-03-31","charge_cents":-1`, "{field} must be 0 to 10000000000"),
-    (`"date":"2024-03-31","charge_cents":12.5`, "{field} must be a whole number"),
-    (`"date":"2024-03-31","charge_cents":10000000001`, "{field} must be 0 to 10000000000"),
-    (`"date":"2024-03-31"`, "{field} is needed"),
+    (written_charge("2021-12-31", "1"), "has a withdrawal before the contract was issued"),
+    (written_charge("2024-03-31", "-1"), "{field} must be 0 to 10000000000"),
+    (written_charge("2024-03-31", "12.5"), "{field} must be a whole number"),
+    (written_charge("2024-03-31", "10000000001"), "{field} must be 0 to 10000000000"),
+    (`{"date":"2024-03-31"}`, "{field} is needed"),
   )
 
-  stays = `"stays":[{"admitted":"2024-01-01","discharged":"2024-04-15"}]`
-  put("a.json", `{"issued":"2022-01-01",` + stays + `,"withdrawals":[{` + withdrawal + "}]}")
+  put("a.json", written([stay_of_105_days], withdrawals: [withdrawal]))
   put("b.json", long_stay)
   expect register() == ["a.json: {invalid} {reason}", "b.json: {waived}"]
 }
 
 test "a bad renewal isn't decided, and holds up no other claim" {
   (renewal, reason) = each(
+    (written_renewal("2024-03-09", "6"), `"certification": has a renewal before its diagnosis`),
     (
-      `"certified":"2024-03-09","life_expectancy_months":6`,
-      `"certification": has a renewal before its diagnosis`,
-    ),
-    (
-      `"certified":"2025-03-01","life_expectancy_months":-1`,
+      written_renewal("2025-03-01", "-1"),
       `"certification.renewals[0].life_expectancy_months": must be at least 0`,
     ),
-    (`"life_expectancy_months":6`, `"certification.renewals[0].certified": is needed`),
+    (`{"life_expectancy_months":6}`, `"certification.renewals[0].certified": is needed`),
   )
 
-  illness = `"diagnosed":"2024-03-10","life_expectancy_months":9,"renewals":[{` + renewal + "}]"
-  put("a.json", `{"issued":"2022-01-01","certification":{` + illness + "}}")
+  put("a.json", written([], written_illness("2024-03-10", "9", [renewal])))
   put("b.json", long_stay)
   expect register() == ["a.json: {invalid} {reason}", "b.json: {waived}"]
 }
 
 // A certification of 2024-03-10, with renewals on 2025-03-01 and 2025-04-01.
 fn renewed_twice(months: Int, first: Int, second: Int) -> Text {
-  renewals = [("2025-03-01", first), ("2025-04-01", second)].map(
-    ((day, given)) => `{"certified":"` + day + `","life_expectancy_months":` + "{given}\}"
-  )
-
-  `"certification":{"diagnosed":"2024-03-10","life_expectancy_months":`
-    + "{months}"
-    + `,"renewals":[`
-    + renewals.join(",")
-    + "]}"
+  written_illness("2024-03-10", "{months}", [
+    written_renewal("2025-03-01", "{first}"),
+    written_renewal("2025-04-01", "{second}"),
+  ])
 }
-
-const stay_of_105_days = `"stays":[{"admitted":"2024-01-01","discharged":"2024-04-15"}]`
 
 test "a long life expectancy is decided, up to the largest number that the format holds" {
   most = Int.max_value()
   (months, first, second) = each((600, 25, 1_000_000), (most, most, most))
-  put("a.json", issued_on("2022-01-01", [renewed_twice(months, first, second)]))
-  put("b.json", issued_on("2022-01-01", [renewed_twice(months, first, second), stay_of_105_days]))
+  put("a.json", written([], renewed_twice(months, first, second)))
+  put("b.json", written([stay_of_105_days], renewed_twice(months, first, second)))
   expect register() == [
     "a.json: Denied. The life expectancy of {months} months is more than 12."
       + " The renewal on 2025-03-01 gives {first} months, which is more than 12."
@@ -268,7 +234,7 @@ test "no life expectancy costs a confined owner the waiver" (
   first: AnyMonths,
   second: AnyMonths,
 ) {
-  put("a.json", issued_on("2022-01-01", [renewed_twice(months, first, second), stay_of_105_days]))
+  put("a.json", written([stay_of_105_days], renewed_twice(months, first, second)))
   [line] = register() else panic("one file has one entry")
   expect line.starts_with("a.json: Waived. The confinement from 2024-01-01 reached 90 days")
 }
@@ -315,7 +281,7 @@ const no_grounds = ": Denied. The record has no stay and no certification."
 
 test "a name is quoted if it has a colon anywhere" {
   for file in ["a.json:Waived. See", "10:30.json", "a.json:", ":a.json", "a b.json"] {
-    put(file, issued_on("2022-01-01", []))
+    put(file, written())
   }
 
   expect register() == [
