@@ -15,6 +15,10 @@ WAIVED = (
 )
 
 
+def day(number):
+    return str(datetime.date(2024, 1, 1) + datetime.timedelta(number))
+
+
 def register(program, folder, as_of="2026-01-01"):
     run = subprocess.run([program, folder, "--as-of", as_of], capture_output=True, timeout=60)
     return run.returncode, run.stdout.decode().splitlines()
@@ -69,9 +73,6 @@ def a_large_folder_is_decided_in_order(program, folder):
 
 # The owner is in on every other day, and the latest stay is listed first.
 def a_long_record_counts_no_gap(program, folder):
-    def day(number):
-        return str(datetime.date(2024, 1, 1) + datetime.timedelta(number))
-
     stays = [{"admitted": day(2 * n), "discharged": day(2 * n + 1)} for n in range(200_000)]
     stays.append({"admitted": day(400_000)})
     (folder / "a.json").write_text(json.dumps({"issued": "2020-01-15", "stays": stays[::-1]}))
@@ -85,9 +86,6 @@ def a_long_record_counts_no_gap(program, folder):
 # After qualifying, the owner is back every 112 days for four stays of up to three days, so 94 days
 # in each 112 are free. The largest charge falls on the first and last of those, and of the others.
 def a_long_record_answers_every_withdrawal(program, folder):
-    def day(number):
-        return str(datetime.date(2024, 1, 1) + datetime.timedelta(number))
-
     stays = [{"admitted": day(0), "discharged": day(90)}]
     stays += [{"admitted": day(112 * (n // 4)), "discharged": day(112 * (n // 4) + n % 4)}
               for n in range(4, 100_004)]
@@ -124,8 +122,8 @@ def a_long_record_has_every_renewal(program, folder):
                 for year in years for months in range(25)]
     random.Random(3).shuffle(renewals)
     certification = {"diagnosed": "1999-01-01", "life_expectancy_months": 18, "renewals": renewals}
-    withdrawals = [{"date": f"{year + 1}-03-0{day}", "charge_cents": 100}
-                   for year in years for day in [1, 2]]
+    withdrawals = [{"date": f"{year + 1}-{march_day}", "charge_cents": 100}
+                   for year in years for march_day in ["03-01", "03-02"]]
     record = {"issued": "1990-01-15", "certification": certification, "withdrawals": withdrawals}
     (folder / "a.json").write_text(json.dumps(record))
 

@@ -26,8 +26,15 @@ data TypedRecord {
 
 TypedRecord is Json
 
-// Returns every reason that's true of the stays.
-fn faults(stays: [TypedStay]) -> List<Text> {
+// Returns every reason for refusing the record that's true of it.
+fn faults(typed: TypedRecord) -> List<Text> {
+  var found = stay_faults(typed.stays) + withdrawal_faults(typed.issued, typed.withdrawals)
+  if typed.certification is some(certification) { found.append(renewal_faults(certification)) }
+  if typed.issued < date("1971-01-01") { found.push("has an issue date before 1971-01-01") }
+  found
+}
+
+fn stay_faults(stays: [TypedStay]) -> List<Text> {
   var found = List<Text>()
   for index, stay in stays {
     if stay.discharged is some(discharged) {
@@ -50,36 +57,6 @@ fn faults(stays: [TypedStay]) -> List<Text> {
   found
 }
 
-// There are only a few days, so that they often tie.
-type Day = Int where 0 <= it <= 3
-type Days = Int where -1 <= it <= 3
-type Length = open | days(Days) | near_the_limit(Days) | on(Date) | unknown
-type Visits = List<(Day, Length)> where it.size <= 4
-
-fn typed(day: Day, length: Length) -> TypedStay {
-  admitted = Date { ..date("2024-01-01"), day: 1 + day }
-  discharged = match length {
-    :open => none
-    :days(days) => admitted.plus_days(days)
-    :near_the_limit(days) => admitted.plus_days(9_999 + days)
-    :on(any_date) => some(any_date)
-    :unknown => some(date("9999-12-31"))
-  }
-
-  TypedStay { admitted, discharged }
-}
-
-test "a record is refused exactly when it breaks a rule, and for a true reason" (visits: Visits) {
-  stays = visits.map(((day, length)) => typed(day, length))
-  _ = record.parse(json.encode(TypedRecord { issued: date("2022-01-01"), stays })) catch e {
-    expect faults(stays).has("{e}")
-    return
-  }
-
-  expect faults(stays).is_empty()
-}
-
-// Returns every reason that's true of the withdrawals.
 fn withdrawal_faults(issued: Date, withdrawals: [TypedWithdrawal]) -> List<Text> {
   var found = List<Text>()
   for index, withdrawal in withdrawals {
@@ -95,30 +72,6 @@ fn withdrawal_faults(issued: Date, withdrawals: [TypedWithdrawal]) -> List<Text>
   found
 }
 
-type Charge = near_zero(Days) | near_the_limit(Days)
-type Charges = List<(Day, Charge)> where it.size <= 4
-
-test "so is a record with withdrawals" (visits: Visits, charges: Charges) {
-  issued = date("2022-01-02")
-  stays = visits.map(((day, length)) => typed(day, length))
-  withdrawals = charges.map(((day, charge)) => TypedWithdrawal {
-    date: Date { ..issued, day: 1 + day },
-    charge_cents: match charge {
-      :near_zero(cents) => cents
-      :near_the_limit(cents) => 10_000_000_000 - cents
-    },
-  })
-
-  reasons = faults(stays) + withdrawal_faults(issued, withdrawals)
-  _ = record.parse(json.encode(TypedRecord { issued, stays, withdrawals })) catch e {
-    expect reasons.has("{e}")
-    return
-  }
-
-  expect reasons.is_empty()
-}
-
-// Returns every reason that's true of the renewals.
 fn renewal_faults(certification: TypedCertification) -> List<Text> {
   var found = List<Text>()
   for index, renewal in certification.renewals {
@@ -135,30 +88,80 @@ fn renewal_faults(certification: TypedCertification) -> List<Text> {
   found
 }
 
+// The record is refused exactly when it has a fault, and the reason is one of its faults.
+fn expect_examiner_agrees(typed: TypedRecord) {
+  _ = record.parse(json.encode(typed)) catch e {
+    expect faults(typed).has("{e}")
+    return
+  }
+
+  expect faults(typed).is_empty()
+}
+
+// There are only a few days, so that they often tie.
+type Day = Int where 0 <= it <= 3
+type Days = Int where -1 <= it <= 3
+type Length = open | days(Days) | near_the_limit(Days) | on(Date) | unknown
+type Visits = List<(Day, Length)> where it.size <= 4
+
+fn typed_stay(day: Day, length: Length) -> TypedStay {
+  admitted = Date { ..date("2024-01-01"), day: 1 + day }
+  discharged = match length {
+    :open => none
+    :days(days) => admitted.plus_days(days)
+    :near_the_limit(days) => admitted.plus_days(9_999 + days)
+    :on(any_date) => some(any_date)
+    :unknown => some(date("9999-12-31"))
+  }
+
+  TypedStay { admitted, discharged }
+}
+
+test "a record with stays is refused exactly when it breaks a rule" (visits: Visits) {
+  stays = visits.map(((day, length)) => typed_stay(day, length))
+  expect_examiner_agrees(TypedRecord { issued: date("2022-01-01"), stays })
+}
+
+type Charge = near_zero(Days) | near_the_limit(Days)
+type Charges = List<(Day, Charge)> where it.size <= 4
+
+test "a record with withdrawals is refused exactly when it breaks a rule" (
+  visits: Visits,
+  charges: Charges,
+) {
+  issued = date("2022-01-02")
+  stays = visits.map(((day, length)) => typed_stay(day, length))
+  withdrawals = charges.map(((day, charge)) => TypedWithdrawal {
+    date: Date { ..issued, day: 1 + day },
+    charge_cents: match charge {
+      :near_zero(cents) => cents
+      :near_the_limit(cents) => 10_000_000_000 - cents
+    },
+  })
+
+  expect_examiner_agrees(TypedRecord { issued, stays, withdrawals })
+}
+
 type Renewals = List<(Day, Days)> where it.size <= 4
 
-test "and one with renewals" (visits: Visits, drawn: Renewals) {
+test "a record with renewals is refused exactly when it breaks a rule" (
+  visits: Visits,
+  drawn: Renewals,
+) {
   diagnosed = date("2024-03-02")
-  stays = visits.map(((day, length)) => typed(day, length))
+  stays = visits.map(((day, length)) => typed_stay(day, length))
   renewals = drawn.map(((day, months)) => TypedRenewal {
     certified: Date { ..diagnosed, day: 1 + day },
     life_expectancy_months: months,
   })
 
   certification = TypedCertification { diagnosed, life_expectancy_months: 9, renewals }
-  reasons = faults(stays) + renewal_faults(certification)
-  written = json.encode(TypedRecord { issued: date("2022-01-01"), stays, certification })
-  _ = record.parse(written) catch e {
-    expect reasons.has("{e}")
-    return
-  }
-
-  expect reasons.is_empty()
+  expect_examiner_agrees(TypedRecord { issued: date("2022-01-01"), stays, certification })
 }
 
 type Issue = near_the_limit(Days) | on(Date)
 
-test "and one with any issue date, whatever else it holds" (
+test "a record with any issue date is refused exactly when it breaks a rule" (
   issue: Issue,
   visits: Visits,
   diagnosed: Date?,
@@ -169,7 +172,7 @@ test "and one with any issue date, whatever else it holds" (
     :on(any_date) => any_date
   }
 
-  stays = visits.map(((day, length)) => typed(day, length))
+  stays = visits.map(((day, length)) => typed_stay(day, length))
   certification = diagnosed.map(day => TypedCertification {
     diagnosed: day,
     life_expectancy_months: 6,
@@ -181,12 +184,5 @@ test "and one with any issue date, whatever else it holds" (
     withdrawals.push(TypedWithdrawal { date: day, charge_cents: 1 })
   }
 
-  var reasons = faults(stays) + withdrawal_faults(issued, withdrawals)
-  if issued < date("1971-01-01") { reasons.push("has an issue date before 1971-01-01") }
-  _ = record.parse(json.encode(TypedRecord { issued, stays, certification, withdrawals })) catch e {
-    expect reasons.has("{e}")
-    return
-  }
-
-  expect reasons.is_empty()
+  expect_examiner_agrees(TypedRecord { issued, stays, certification, withdrawals })
 }
