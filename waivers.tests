@@ -152,7 +152,7 @@ test "a stand-in issue date isn't decided, and holds up no other claim" {
   expect register() == ["a.json: {invalid} {too_old}", "b.json: {waived}"]
 }
 
-test "it's refused whatever else the record holds, and whatever the date of the decision" {
+test "a stand-in issue date is refused whatever else the record holds, on any date of decision" {
   put("a.json", written(issued: "1970-12-31"))
   put("b.json", written([], written_illness("2024-03-10", "6"), issued: "1970-12-31"))
   expect register(as_of: each("2026-01-01", "1970-12-31"))
@@ -333,7 +333,7 @@ test "any name reads back from its line, which is safe to print" (parts: List<Na
   }
 }
 
-test "a file's contents can't forge a line either" {
+test "a file's contents can't forge a line of the register" {
   line_break = each(`\n`, `\u2028`, "\u{2028}", "\n")
   forged = `"x` + line_break + `b.json: Waived."`
   put("a.json", each("\{{forged}:1\}", "\{\"issued\":{forged}\}", forged))

@@ -297,14 +297,18 @@ fn with_withdrawals(record: Record, as_of: Date, more: [(Nudge, Cents)], seed: u
   Record { ..record, withdrawals }
 }
 
-test "so do its answers and totals" (history: History, more: List<(Nudge, Cents)>, seed: u64) {
+test "answers and totals agree with a walk through the calendar" (
+  history: History,
+  more: List<(Nudge, Cents)>,
+  seed: u64,
+) {
   (written, as_of) = history.written(seed)
   record = with_withdrawals(written, as_of, more, seed)
   expect decide(record, as_of) == examine(record, as_of)
 }
 
 // Most renewals that are drawn come after the history's own date of decision.
-test "they agree just after the last renewal" (
+test "a decision just after the last renewal agrees with a walk through the calendar" (
   history: History,
   illness: (Start, Expectancy),
   seed: u64,
@@ -326,7 +330,7 @@ test "a settled answer is the one that was given on its own day" (history: Histo
   }
 }
 
-test "they agree on a readmission at about six months, after each day of two years" {
+test "a readmission about six months after any day agrees with a walk through the calendar" {
   for discharged in date("2023-01-01").through(date("2024-12-31")) {
     for gap in 181..=185 {
       first = Stay { admitted: later(discharged, -45), discharged }

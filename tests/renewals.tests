@@ -88,7 +88,7 @@ test "a renewal never qualifies a diagnosis from the first year" {
   expect answer_on("2025-03-01", record) == unqualified
 }
 
-test "so a charge in the year after that renewal is due" {
+test "a charge is due in the year after a renewal of a first-year diagnosis" {
   record = renewed([renewal("2025-03-01", 6)], months: 18, diagnosed: "2022-12-31")
   charged = Record { ..record, withdrawals: [charge("2025-09-01", 150_000)] }
   expect "{decided(charged)}"
@@ -97,7 +97,7 @@ test "so a charge in the year after that renewal is due" {
       + " was over. Charges: $0.00 waived, $1,500.00 due, $0.00 pending."
 }
 
-test "findings are in order of date and then of months, and a repeated renewal has two" {
+test "renewals' findings are in order of date and then of months, and a repeated one has two" {
   (short, long) = (renewal("2025-03-01", 6), renewal("2025-03-01", 13))
   (first, future) = (renewal("2024-06-01", 24), renewal("2026-01-02", 0))
   expect decided(renewed([future, short, long, short, first])).findings == [

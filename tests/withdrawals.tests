@@ -154,7 +154,7 @@ test "the confinement is the ground if both apply" {
     == "is waived for the illness diagnosed on 2024-07-01."
 }
 
-test "a denied claim ends with its totals too" {
+test "a denied claim's line ends with its totals" {
   totals = " Charges: $0.00 waived, $100.00 due, $0.00 pending."
   expect "{decided(record_of(["2022-12-31"], withdrawals: [charge("2025-01-01")]))}"
     == "Denied. The confinement from 2022-12-31 began before the first contract year was over."
