@@ -1,6 +1,6 @@
 import ./helpers { date, decided, illness, record_of }
 
-// Every contract here was issued on 2020-06-15.
+// The contract was issued on 2020-06-15.
 fn decision_on(
   stays: [Str],
   take certification: Certification? = none,
@@ -35,6 +35,14 @@ test "90 days from the first anniversary qualify, and 89 don't" {
 test "a confinement from the first year or before never qualifies" {
   began = each("2021-06-14", "2020-06-15", "2019-01-01")
   expect decision_on(["{began} 2025-01-01"]) == denied([:confinement_too_early(date(began))])
+}
+
+test "on a contract from February 29, a confinement qualifies from March 1" {
+  expect "{decided(record_of(["2021-03-01 2021-05-30"], issued: "2020-02-29"))}"
+    == "Waived. The confinement from 2021-03-01 reached 90 days on 2021-05-29, and has 90 in all."
+      + " Withdrawals are free from 2021-05-30 through 2021-08-28."
+  expect "{decided(record_of(["2021-02-28 2021-05-30"], issued: "2020-02-29"))}"
+    == "Denied. The confinement from 2021-02-28 began before the first contract year was over."
 }
 
 test "a readmission is tied to a confinement from the first year, unless six months have passed" {

@@ -110,6 +110,8 @@ test "a charge is a whole number of cents, from 0 to 10,000,000,000" {
   expect charge_refusal(each("0", "10000000000")) == "accepted"
   expect charge_refusal(each("-1", "10000000001")) == field + "must be 0 to 10000000000"
   expect charge_refusal(each("12.5", `"100"`)) == field + "must be a whole number"
+  expect charge_refusal("100.0") == field + "must be a whole number, without a point"
+  expect charge_refusal("1e2") == field + "can't have an exponent"
   expect charge_refusal("99999999999999999999") == field + "is out of range"
 }
 

@@ -205,6 +205,20 @@ test "a bad renewal isn't decided, and holds up no other claim" {
   expect register() == ["a.json: {invalid} {reason}", "b.json: {waived}"]
 }
 
+test "a certification may be null, but a list may not" {
+  null_renewals = `{"diagnosed":"2024-03-10","life_expectancy_months":9,"renewals":null}`
+  put("a.json", written(certification: "null"))
+  put("b.json", `{"issued":"2022-01-01","stays":null}`)
+  put("c.json", `{"issued":"2022-01-01","withdrawals":null}`)
+  put("d.json", written(certification: null_renewals))
+  expect register() == [
+    "a.json: Denied. The record has no stay and no certification.",
+    "b.json: {invalid} \"stays\": is null",
+    "c.json: {invalid} \"withdrawals\": is null",
+    "d.json: {invalid} \"certification.renewals\": is null",
+  ]
+}
+
 // A certification of 2024-03-10, with renewals on 2025-03-01 and 2025-04-01.
 fn renewed_twice(months: Int, first: Int, second: Int) -> Text {
   written_illness("2024-03-10", "{months}", [

@@ -122,3 +122,22 @@ test "a renewal's period stops where the calendar does" {
   decision = decided(renewed([renewal("9999-06-01", 6)], months: 18), as_of: "9999-12-31")
   expect "{decision}".ends_with(" Withdrawals are free from 9999-06-01 through 9999-12-31.")
 }
+
+test "a future renewal is reported only as that, even if its diagnosis doesn't qualify" {
+  (diagnosed, reason) = each(
+    ("2022-12-31", "came before the first contract year was over"),
+    ("2026-02-01", "is still in the future"),
+  )
+
+  expect "{decided(renewed([renewal("2026-03-01", 6)], 6, diagnosed))}"
+    == "Denied. The diagnosis on {diagnosed} {reason}."
+      + " The renewal on 2026-03-01 is still in the future."
+}
+
+test "a renewal that's listed twice is printed twice, and frees its twelve months once" {
+  repeated = renewal("2025-03-01", 6)
+  expect "{decided(renewed([repeated, repeated], months: 18))}"
+    == "Waived. The renewal on 2025-03-01 gives a life expectancy of 6 months."
+      + " The renewal on 2025-03-01 gives a life expectancy of 6 months."
+      + " Withdrawals are free from 2025-03-01 through 2026-03-01."
+}

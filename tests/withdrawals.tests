@@ -175,3 +175,42 @@ test "charges on the same day are in order of size" {
       .map(answer => answer.withdrawal.charge_cents)
     == [0, 7, 7, 10_000_000_000]
 }
+
+test "a charge in a short confinement between two that qualify is due" {
+  stays = [
+    "2025-01-01 2025-05-01",
+    "2024-03-01 2024-03-11",
+    "2023-01-01 2023-04-15",
+    "2026-02-01 2026-03-01",
+  ]
+  decision = decided(record_of(stays, withdrawals: [charge("2024-03-05")]))
+  expect lines(decision) == [
+    "Waived. The confinement from 2023-01-01 reached 90 days on 2023-03-31, and has 104 in all."
+      + " The confinement from 2025-01-01 reached 90 days on 2025-03-31, and has 120 in all."
+      + " Withdrawals are free from 2023-04-01 through 2023-07-14,"
+      + " and from 2025-04-01 through 2025-07-30."
+      + " Charges: $0.00 waived, $100.00 due, $0.00 pending.",
+    "The charge of $100.00 on 2024-03-05 is due. The last free day was 2023-07-14.",
+  ]
+
+  expect decision.findings.size == 4
+  expect "{decision.findings[1]}" == "The confinement from 2024-03-01 has 10 of the 90 days needed."
+  expect "{decision.findings[3]}" == "Stays from 2026-02-01 on are still in the future."
+}
+
+test "an illness that's diagnosed during a first-year confinement frees its own twelve months" {
+  withdrawals: List<Withdrawal> = [
+    charge("2023-01-31"),
+    charge("2023-05-01", 20_000),
+    charge("2024-02-02", 30_000),
+  ]
+  expect lines(decided(record_of(["2022-12-01 2023-06-01"], illness("2023-02-01"), withdrawals)))
+    == [
+      "Waived. The illness diagnosed on 2023-02-01 has a life expectancy of 6 months."
+        + " Withdrawals are free from 2023-02-01 through 2024-02-01."
+        + " Charges: $200.00 waived, $400.00 due, $0.00 pending.",
+      "The charge of $100.00 on 2023-01-31 {unqualified}",
+      "The charge of $200.00 on 2023-05-01 is waived for the illness diagnosed on 2023-02-01.",
+      "The charge of $300.00 on 2024-02-02 is due. The last free day was 2024-02-01.",
+    ]
+}
