@@ -7,71 +7,72 @@ import ./dates { is_within_six_months, within_six_months }
 
 pub const required_days = 90
 
-// Time spent in a facility. The day of admission counts, and the day of discharge doesn't.
-pub data Period { admitted: Date, discharged: Date }
+// The part of a stay that had passed by the date of the decision. The day of admission counts, and
+// the day of discharge doesn't.
+pub data Stint { admitted: Date, discharged: Date }
   where admitted.day_number() <= discharged.day_number()
 
-// One or more periods, each of which began within six months of an earlier one's discharge. `days`
+// One or more stints, each of which began within six months of an earlier one's discharge. `days`
 // leaves out the gaps between them.
 pub data Confinement { began: Date, ended: Date, days: Int, ninetieth_day: Date? }
   where 0 <= days <= ended.day_number() - began.day_number()
 
-// Returns the confinements that the periods make up, earliest first. The periods may come in any
+// Returns the confinements that the stints make up, earliest first. The stints may come in any
 // order, and may overlap.
-pub fn confinements(periods: [Period]) -> List<Confinement> {
-  claim every found in result { is_confinement(periods, found) }
-  claim every period in periods {
-    any found in result { includes(found, period) }
+pub fn confinements(stints: [Stint]) -> List<Confinement> {
+  claim every found in result { is_confinement(stints, found) }
+  claim every stint in stints {
+    any found in result { includes(found, stint) }
   }
 
   claim every i in 1..result.size { epoch_day(result[i - 1].ended) < epoch_day(result[i].began) }
 
-  in_order = periods.sorted_by(period => period.admitted.day_number())
+  in_order = stints.sorted_by(stint => stint.admitted.day_number())
   first = in_order.first() else return []
   var finished = List<Confinement>(), current = Confinement.new(first)
-  proof starting_is_right(periods, first)
-  for at, period in in_order {
-    invariant every found in finished { is_confinement(periods, found) }
+  proof starting_is_right(stints, first)
+  for at, stint in in_order {
+    invariant every found in finished { is_confinement(stints, found) }
 
     // Only the latest confinement can still grow, and it's right as far as it goes.
-    invariant is_under_way(periods, current)
+    invariant is_under_way(stints, current)
     invariant every p in in_order[..at] { epoch_day(p.discharged) <= epoch_day(current.ended) }
     invariant every p in in_order[at..] { epoch_day(current.began) <= epoch_day(p.admitted) }
     invariant every p in in_order[..at] {
       includes(current, p) or any found in finished { includes(found, p) }
     }
 
-    prove periods.has(period) and comes_next(periods, current, period)
-    if is_within_six_months(current.ended, period.admitted) {
-      proof extending_is_right(periods, current, period)
-      current = current.extended_by(period)
+    prove stints.has(stint) and comes_next(stints, current, stint)
+    if is_within_six_months(current.ended, stint.admitted) {
+      proof extending_is_right(stints, current, stint)
+      current = current.extended_by(stint)
     } else {
-      proof breaking_is_right(periods, current, period)
-      proof starting_is_right(periods, period)
+      proof breaking_is_right(stints, current, stint)
+      proof starting_is_right(stints, stint)
       finished.push(current)
-      current = Confinement.new(period)
+      current = Confinement.new(stint)
     }
   }
 
-  // No period is left, so the last confinement is complete too.
-  prove ends_on(periods, current.ended)
+  // No stint is left, so the last confinement is complete too.
+  prove ends_on(stints, current.ended)
   finished.push(current)
   finished
 }
 
-fn Confinement.new(period: Period) -> Confinement {
+fn Confinement.new(stint: Stint) -> Confinement {
   Confinement {
-    began: period.admitted,
-    ended: period.admitted,
+    began: stint.admitted,
+    ended: stint.admitted,
     days: 0,
     ninetieth_day: none,
-  }.extended_by(period)
+  }.extended_by(stint)
 }
 
-// Adds the days of `period` that come after those already counted.
-fn Confinement.extended_by(self, period: Period) -> Confinement {
-  from = max(period.admitted.day_number(), @ended.day_number())
-  new_days = period.discharged.day_number() - from
+// Adds the days of `stint` that come after those already counted.
+fn Confinement.extended_by(self, stint: Stint) -> Confinement {
+  from = max(stint.admitted.day_number(), @ended.day_number())
+  new_days = stint.discharged.day_number() - from
   if new_days < 0 { return self }
 
   ninetieth_day = if @days < required_days <= @days + new_days {
@@ -80,72 +81,72 @@ fn Confinement.extended_by(self, period: Period) -> Confinement {
     @ninetieth_day
   }
 
-  Confinement { began: @began, ended: period.discharged, days: @days + new_days, ninetieth_day }
+  Confinement { began: @began, ended: stint.discharged, days: @days + new_days, ninetieth_day }
 }
 
-// The rules, for claims. They say nothing of the periods' order, and look at one day at a time.
+// The rules, for claims. They say nothing of the stints' order, and look at one day at a time.
 
-pub spec fn is_in_facility(periods: [Period], day: Int) -> Bool {
-  any period in periods {
-    epoch_day(period.admitted) <= day < epoch_day(period.discharged)
+pub spec fn is_in_facility(stints: [Stint], day: Int) -> Bool {
+  any stint in stints {
+    epoch_day(stint.admitted) <= day < epoch_day(stint.discharged)
   }
 }
 
 // How many days the owner was in a facility, from the day `from` to the one before `until`.
-pub spec fn days_in_facility(periods: [Period], from: Int, until: Int) -> Int {
-  range_list(from, until).count(day => is_in_facility(periods, day))
+pub spec fn days_in_facility(stints: [Stint], from: Int, until: Int) -> Int {
+  range_list(from, until).count(day => is_in_facility(stints, day))
 }
 
 // Whether an admission on this date continues the confinement of an earlier one.
-pub spec fn is_bridged(periods: [Period], admitted: Date) -> Bool {
-  any earlier in periods {
+pub spec fn is_bridged(stints: [Stint], admitted: Date) -> Bool {
+  any earlier in stints {
     epoch_day(earlier.admitted) < epoch_day(admitted)
       and within_six_months(earlier.discharged, admitted)
   }
 }
 
-pub spec fn begins_on(periods: [Period], date: Date) -> Bool {
-  (any period in periods { period.admitted == date }) and not is_bridged(periods, date)
+pub spec fn begins_on(stints: [Stint], date: Date) -> Bool {
+  (any stint in stints { stint.admitted == date }) and not is_bridged(stints, date)
 }
 
-pub spec fn is_unbroken(periods: [Period], began: Date, ended: Date) -> Bool {
-  every period in periods {
-    if epoch_day(began) < epoch_day(period.admitted) <= epoch_day(ended) {
-      is_bridged(periods, period.admitted)
+pub spec fn is_unbroken(stints: [Stint], began: Date, ended: Date) -> Bool {
+  every stint in stints {
+    if epoch_day(began) < epoch_day(stint.admitted) <= epoch_day(ended) {
+      is_bridged(stints, stint.admitted)
     }
   }
 }
 
 // The owner was discharged on this date, and was in no facility for the next six months.
-pub spec fn ends_on(periods: [Period], date: Date) -> Bool {
-  (any period in periods { period.discharged == date }) and every period in periods {
-    epoch_day(period.discharged) <= epoch_day(date) or not within_six_months(date, period.admitted)
+pub spec fn ends_on(stints: [Stint], date: Date) -> Bool {
+  (any stint in stints { stint.discharged == date }) and every stint in stints {
+    epoch_day(stint.discharged) <= epoch_day(date) or not within_six_months(date, stint.admitted)
   }
 }
 
-pub spec fn is_ninetieth_day(periods: [Period], began: Date, date: Date) -> Bool {
+pub spec fn is_ninetieth_day(stints: [Stint], began: Date, date: Date) -> Bool {
   epoch_day(began) <= epoch_day(date)
-    and is_in_facility(periods, epoch_day(date))
-    and days_in_facility(periods, epoch_day(began), epoch_day(date)) == 89
+    and is_in_facility(stints, epoch_day(date))
+    and days_in_facility(stints, epoch_day(began), epoch_day(date)) == 89
 }
 
-pub spec fn is_counted(periods: [Period], found: Confinement) -> Bool {
+pub spec fn is_counted(stints: [Stint], found: Confinement) -> Bool {
   epoch_day(found.began) <= epoch_day(found.ended)
-    and found.days == days_in_facility(periods, epoch_day(found.began), epoch_day(found.ended))
+    and found.days == days_in_facility(stints, epoch_day(found.began), epoch_day(found.ended))
     and match found.ninetieth_day {
-      some(date) => found.days >= 90 and is_ninetieth_day(periods, found.began, date)
+      some(date) => found.days >= 90 and is_ninetieth_day(stints, found.began, date)
       none => found.days < 90
     }
 }
 
-pub spec fn is_confinement(periods: [Period], found: Confinement) -> Bool {
-  begins_on(periods, found.began)
-    and ends_on(periods, found.ended)
-    and is_unbroken(periods, found.began, found.ended)
-    and is_counted(periods, found)
+pub spec fn is_confinement(stints: [Stint], found: Confinement) -> Bool {
+  begins_on(stints, found.began)
+    and ends_on(stints, found.ended)
+    and is_unbroken(stints, found.began, found.ended)
+    and is_counted(stints, found)
 }
 
-pub spec fn includes(found: Confinement, period: Period) -> Bool {
-  epoch_day(found.began) <= epoch_day(period.admitted)
-    and epoch_day(period.discharged) <= epoch_day(found.ended)
+pub spec fn includes(found: Confinement, stint: Stint) -> Bool {
+  epoch_day(found.began) <= epoch_day(stint.admitted)
+    and epoch_day(stint.discharged) <= epoch_day(found.ended)
 }

@@ -1,10 +1,10 @@
 import ./helpers { date }
 
-// Takes periods such as "2024-01-01 2024-02-01", and describes the confinements that they make up.
-fn joined(periods: [Str]) -> List<Text> {
-  confinements(periods.map(text => {
+// Takes stints such as "2024-01-01 2024-02-01", and describes the confinements that they make up.
+fn joined(stints: [Str]) -> List<Text> {
+  confinements(stints.map(text => {
     (admitted, discharged) = text.cut(' ')
-    Period { admitted: date(admitted), discharged: date(discharged else panic("no discharge")) }
+    Stint { admitted: date(admitted), discharged: date(discharged else panic("no discharge")) }
   }))
     .map(found => {
       ninetieth = if found.ninetieth_day is some(day) { ", 90th on {day}" } else { "" }

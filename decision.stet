@@ -7,7 +7,7 @@ import ./answers {
   Answer, Totals, add_up, answer_all, answers_each, are_totals_of, is_right_answer,
 }
 import ./confinement {
-  Confinement, Period, confinements, begins_on, days_in_facility, ends_on, includes, is_bridged,
+  Confinement, Stint, confinements, begins_on, days_in_facility, ends_on, includes, is_bridged,
   is_confinement, is_ninetieth_day, is_unbroken, required_days,
 }
 import ./dates { is_after_first_year, past_first_year }
@@ -113,18 +113,18 @@ fn Decision.reasons(self) -> Text {
 }
 
 pub fn decide(record: Record, as_of: Date) -> Decision {
-  spec periods = record.periods(as_of)
-  spec history = history_of(record, periods, as_of)
+  spec stints = record.stints(as_of)
+  spec history = history_of(record, stints, as_of)
 
   claim result.is_waived
-    == (was_confined_long_enough(record.issued, periods) or is_terminally_ill(record, as_of))
+    == (was_confined_long_enough(record.issued, stints) or is_terminally_ill(record, as_of))
   claim result.is_waived == result.findings.any(finding => is_a_ground(finding))
-  claim every finding in result.findings { is_true_of(finding, record, periods, as_of) }
+  claim every finding in result.findings { is_true_of(finding, record, stints, as_of) }
 
   // Nothing goes without a finding.
-  claim every period in periods {
-    if not is_bridged(periods, period.admitted) {
-      any finding in result.findings { subject_of(finding) == :confinement(period.admitted) }
+  claim every stint in stints {
+    if not is_bridged(stints, stint.admitted) {
+      any finding in result.findings { subject_of(finding) == :confinement(stint.admitted) }
     }
   }
 
@@ -145,7 +145,7 @@ pub fn decide(record: Record, as_of: Date) -> Decision {
   // They come in order, and so nothing else has two.
   claim is_in_order(result.findings)
 
-  claim history.has_periods(result.free_periods, as_of, record.is_still_in(as_of))
+  claim history.has_free_periods(result.free_periods, as_of, record.is_still_in(as_of))
   claim answers_each(result.answers, record.withdrawals)
   claim every answer in result.answers { is_right_answer(answer, history, as_of) }
   claim are_totals_of(result.totals, result.answers)
@@ -154,18 +154,18 @@ pub fn decide(record: Record, as_of: Date) -> Decision {
   claim never panics
   claim terminates
 
-  elapsed = record.periods(as_of)
+  elapsed = record.stints(as_of)
   found = confinements(elapsed)
   var findings = found.map(each => judge_confinement(record.issued, each))
-  proof qualifying_is_found(record.issued, periods, found)
+  proof qualifying_is_found(record.issued, stints, found)
   prove every each in found {
-    is_true_of(judge_confinement(record.issued, each), record, periods, as_of)
+    is_true_of(judge_confinement(record.issued, each), record, stints, as_of)
   } by {
-    confinement_finding_is_true(record, periods, as_of, each)
+    confinement_finding_is_true(record, stints, as_of, each)
   }
 
-  prove every finding in findings { is_true_of(finding, record, periods, as_of) }
-  proof each_confinement_is_reported(periods, found, findings)
+  prove every finding in findings { is_true_of(finding, record, stints, as_of) }
+  proof each_confinement_is_reported(stints, found, findings)
 
   if record.next_admission(as_of) is some(admitted) {
     findings.push(:admission_in_future(admitted))
@@ -176,23 +176,23 @@ pub fn decide(record: Record, as_of: Date) -> Decision {
   }
 
   renewed = judge_renewals(record, as_of)
-  proof each_renewal_is_reported(record, periods, as_of, renewed)
-  prove every finding in findings { is_true_of(finding, record, periods, as_of) }
+  proof each_renewal_is_reported(record, stints, as_of, renewed)
+  prove every finding in findings { is_true_of(finding, record, stints, as_of) }
   prove findings.any(finding => is_a_ground(finding))
-    == (was_confined_long_enough(record.issued, periods)
+    == (was_confined_long_enough(record.issued, stints)
       or is_qualifying_certification(record, as_of))
   proof renewals_come_last(findings, renewed)
   findings.append(renewed)
 
   free = free_days_of(record, as_of, elapsed, found)
   proof free_days_are_right(record, as_of, elapsed, found)
-  proof free_days.periods_are_right(free, history, as_of, record.is_still_in(as_of))
+  proof free_days.free_periods_are_right(free, history, as_of, record.is_still_in(as_of))
   proof answers.answers_are_right(record.withdrawals, free, history, as_of)
   answered = answer_all(record.withdrawals, free, as_of)
   Decision {
     is_waived: findings.any(finding => finding.qualifies()),
     findings,
-    free_periods: free.periods(as_of, record.is_still_in(as_of)),
+    free_periods: free.free_periods(as_of, record.is_still_in(as_of)),
     totals: add_up(answered),
     answers: answered,
   }
@@ -201,11 +201,11 @@ pub fn decide(record: Record, as_of: Date) -> Decision {
 internal fn free_days_of(
   record: Record,
   as_of: Date,
-  periods: [Period],
+  stints: [Stint],
   found: [Confinement],
 ) -> FreeDays {
   diagnosed = record.certification?.diagnosed
-  FreeDays.new(periods, qualifying(record.issued, found), diagnosed, illness_starts(record, as_of))
+  FreeDays.new(stints, qualifying(record.issued, found), diagnosed, illness_starts(record, as_of))
 }
 
 fn qualifying(issued: Date, found: [Confinement]) -> List<Confinement> {
@@ -269,19 +269,17 @@ fn judge_renewal(issued: Date, diagnosed: Date, renewal: Renewal, as_of: Date) -
 // The rules, for claims.
 
 // Some admission after the first year began a confinement that had 90 days by some discharge.
-pub spec fn was_confined_long_enough(issued: Date, periods: [Period]) -> Bool {
-  any first in periods {
+pub spec fn was_confined_long_enough(issued: Date, stints: [Stint]) -> Bool {
+  any first in stints {
     past_first_year(issued, first.admitted)
-      and not is_bridged(periods, first.admitted)
-      and any last in periods {
-        reaches_ninety_days(periods, first.admitted, last.discharged)
-      }
+      and not is_bridged(stints, first.admitted)
+      and any last in stints { reaches_ninety_days(stints, first.admitted, last.discharged) }
   }
 }
 
-pub spec fn reaches_ninety_days(periods: [Period], began: Date, until: Date) -> Bool {
-  is_unbroken(periods, began, until)
-    and days_in_facility(periods, epoch_day(began), epoch_day(until)) >= 90
+pub spec fn reaches_ninety_days(stints: [Stint], began: Date, until: Date) -> Bool {
+  is_unbroken(stints, began, until)
+    and days_in_facility(stints, epoch_day(began), epoch_day(until)) >= 90
 }
 
 pub spec fn is_terminally_ill(record: Record, as_of: Date) -> Bool {
@@ -315,10 +313,10 @@ pub spec fn is_illness_start(record: Record, as_of: Date, date: Date) -> Bool {
     }
 }
 
-pub spec fn history_of(record: Record, periods: [Period], as_of: Date) -> History {
+pub spec fn history_of(record: Record, stints: [Stint], as_of: Date) -> History {
   History {
     issued: record.issued,
-    periods,
+    stints,
     diagnosed: record.certification?.diagnosed,
     illness_starts: illness_starts(record, as_of),
   }
@@ -374,16 +372,16 @@ pub spec fn is_in_order(findings: [Finding]) -> Bool {
 
 // What each finding tells its reader. A shortfall of days or a long life expectancy is only given
 // as the reason where it's the only one, since it tells an examiner that waiting could help.
-pub spec fn is_true_of(finding: Finding, record: Record, periods: [Period], as_of: Date) -> Bool {
+pub spec fn is_true_of(finding: Finding, record: Record, stints: [Stint], as_of: Date) -> Bool {
   match finding {
     :confinement_qualifies(began, ninetieth_day, days) => past_first_year(record.issued, began)
       and days >= 90
-      and lasted(periods, began, days)
-      and is_ninetieth_day(periods, began, ninetieth_day)
+      and lasted(stints, began, days)
+      and is_ninetieth_day(stints, began, ninetieth_day)
     :confinement_too_early(began) =>
-      begins_on(periods, began) and not past_first_year(record.issued, began)
+      begins_on(stints, began) and not past_first_year(record.issued, began)
     :confinement_too_short(began, days) =>
-      past_first_year(record.issued, began) and days < 90 and lasted(periods, began, days)
+      past_first_year(record.issued, began) and days < 90 and lasted(stints, began, days)
     :admission_in_future(admitted) => is_next_admission(record, as_of, admitted)
     :illness_qualifies(diagnosed, months) => is_qualifying_certification(record, as_of)
       and record.certification?.diagnosed == diagnosed
@@ -422,11 +420,11 @@ pub spec fn is_next_admission(record: Record, as_of: Date, admitted: Date) -> Bo
 }
 
 // A confinement began on this date, and had this many days in all.
-pub spec fn lasted(periods: [Period], began: Date, days: Int) -> Bool {
-  begins_on(periods, began) and any last in periods {
-    ends_on(periods, last.discharged)
-      and is_unbroken(periods, began, last.discharged)
+pub spec fn lasted(stints: [Stint], began: Date, days: Int) -> Bool {
+  begins_on(stints, began) and any last in stints {
+    ends_on(stints, last.discharged)
+      and is_unbroken(stints, began, last.discharged)
       and epoch_day(began) <= epoch_day(last.discharged)
-      and days == days_in_facility(periods, epoch_day(began), epoch_day(last.discharged))
+      and days == days_in_facility(stints, epoch_day(began), epoch_day(last.discharged))
   }
 }

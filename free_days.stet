@@ -4,7 +4,7 @@ part proofs/free_days
 
 import time { Date, DayNumber, epoch_day }
 import ./confinement {
-  Confinement, Period, begins_on, days_in_facility, includes, is_confinement, is_unbroken,
+  Confinement, Stint, begins_on, days_in_facility, includes, is_confinement, is_unbroken,
 }
 import ./dates { last_date, past_first_year, twelve_months_after }
 import ./spans { Span, covers, is_joined, joined, latest_day_by }
@@ -33,10 +33,10 @@ pub type FreeDays {
 }
   claim is_joined(@confined) and is_joined(@all)
 
-// Takes all of the owner's periods, but only the confinements that qualify. The illness makes
+// Takes all of the owner's stints, but only the confinements that qualify. The illness makes
 // twelve months free from each of `illness_starts`.
 pub fn FreeDays.new(
-  periods: [Period],
+  stints: [Stint],
   take qualifying: List<Confinement>,
   diagnosed: Date?,
   illness_starts: [Date],
@@ -46,7 +46,7 @@ pub fn FreeDays.new(
       == (covers(result.confined, day) or is_in_a_free_year(illness_starts, day))
   }
 
-  confined = joined(periods.filter_map(period => freed_by_stay(period, qualifying)))
+  confined = joined(stints.filter_map(stint => freed_by_stay(stint, qualifying)))
   ill = illness_starts.map(start => freed_by_illness(start))
   all = if ill.is_empty() { confined } else { joined(confined + ill) }
   FreeDays { qualifying, diagnosed, confined, all }
@@ -68,7 +68,7 @@ pub fn FreeDays.latest_by(self, date: Date) -> Date? {
 }
 
 // `is_in_facility` says whether the owner is still in one on `as_of`.
-pub fn FreeDays.periods(self, as_of: Date, is_in_facility: Bool) -> List<FreePeriod> {
+pub fn FreeDays.free_periods(self, as_of: Date, is_in_facility: Bool) -> List<FreePeriod> {
   // A day in a facility is free for a confinement only if it's part of that confinement.
   is_open = is_in_facility and has_day(@confined, as_of)
   @all.map(span => FreePeriod {
@@ -83,16 +83,13 @@ pub fn FreeDays.periods(self, as_of: Date, is_in_facility: Bool) -> List<FreePer
 
 // A stay that ended by the ninetieth day needs no span, since the stay that has that day ends
 // later.
-fn freed_by_stay(period: Period, qualifying: [Confinement]) -> Span? {
-  whole = try latest_begun(qualifying, period.admitted)
+fn freed_by_stay(stint: Stint, qualifying: [Confinement]) -> Span? {
+  whole = try latest_begun(qualifying, stint.admitted)
   ninetieth_day = try whole.ninetieth_day
-  if not (ninetieth_day < period.discharged <= whole.ended) { return none }
+  if not (ninetieth_day < stint.discharged <= whole.ended) { return none }
   Span {
-    from: max(period.admitted.day_number(), ninetieth_day.day_number() + 1),
-    through: min(
-      period.discharged.day_number() + free_days_after_discharge,
-      last_date.day_number(),
-    ),
+    from: max(stint.admitted.day_number(), ninetieth_day.day_number() + 1),
+    through: min(stint.discharged.day_number() + free_days_after_discharge, last_date.day_number()),
   }
 }
 
@@ -129,22 +126,22 @@ fn latest_begun(found: [Confinement], date: Date) -> Confinement? {
 
 // What had happened by the date of a decision. `illness_starts` has the date of the diagnosis if
 // its certification qualifies, and that of each renewal that does.
-pub spec data History { issued: Date, periods: [Period], diagnosed: Date?, illness_starts: [Date] }
+pub spec data History { issued: Date, stints: [Stint], diagnosed: Date?, illness_starts: [Date] }
 
 // The confinement from `began` qualified, and had 90 days before this one. On this day the owner
 // was in one of its stays, or at most 90 days out of one.
 pub spec fn History.confinement_frees(self, began: Date, day: Int) -> Bool {
   past_first_year(@issued, began)
-    and begins_on(@periods, began)
-    and days_in_facility(@periods, epoch_day(began), day) >= 90
-    and any period in @periods {
-      epoch_day(began) <= epoch_day(period.admitted) <= day <= epoch_day(period.discharged) + 90
-        and is_unbroken(@periods, began, period.admitted)
+    and begins_on(@stints, began)
+    and days_in_facility(@stints, epoch_day(began), day) >= 90
+    and any stint in @stints {
+      epoch_day(began) <= epoch_day(stint.admitted) <= day <= epoch_day(stint.discharged) + 90
+        and is_unbroken(@stints, began, stint.admitted)
     }
 }
 
 pub spec fn History.is_free_for_confinement(self, day: Int) -> Bool {
-  any first in @periods { @confinement_frees(first.admitted, day) }
+  any first in @stints { @confinement_frees(first.admitted, day) }
 }
 
 pub spec fn History.is_free_for_illness(self, day: Int) -> Bool {
@@ -187,7 +184,7 @@ pub spec fn FreePeriod.has(self, day: Int) -> Bool {
 
 // The periods are in order, each has a day, and no two overlap or touch. They have just the free
 // days, except that the last has no end if the owner is still in a confinement that qualifies.
-pub spec fn History.has_periods(
+pub spec fn History.has_free_periods(
   self,
   listed: [FreePeriod],
   as_of: Date,

@@ -30,32 +30,32 @@ pub proof fn no_waiver_without_ninety_real_days(record: Record, as_of: Date) {
     range_list(from, until).count(day => any stay in record.stays { covers(stay, day) }) >= 90
   }
 
-  periods = record.periods(as_of)
-  prove every first in periods {
-    every last in periods {
+  stints = record.stints(as_of)
+  prove every first in stints {
+    every last in stints {
       if dates.past_first_year(record.issued, first.admitted)
-          and decision.reaches_ninety_days(periods, first.admitted, last.discharged) {
-        days_in_facility(periods, from, until) >= 90
+          and decision.reaches_ninety_days(stints, first.admitted, last.discharged) {
+        days_in_facility(stints, from, until) >= 90
       }
     }
   } by {
     dates.first_year_lasts_a_year(record.issued, first.admitted)
-    confinement.days_add_up(periods, from, epoch_day(first.admitted), epoch_day(last.discharged))
-    confinement.days_add_up(periods, from, epoch_day(last.discharged), until)
+    confinement.days_add_up(stints, from, epoch_day(first.admitted), epoch_day(last.discharged))
+    confinement.days_add_up(stints, from, epoch_day(last.discharged), until)
   }
 
   facility_days_are_recorded(record, as_of, from)
 }
 
 proof fn facility_days_are_recorded(record: Record, as_of: Date, from: Int) {
-  spec periods = record.periods(as_of)
+  spec stints = record.stints(as_of)
   spec until = epoch_day(as_of)
 
-  claim days_in_facility(periods, from, until)
+  claim days_in_facility(stints, from, until)
     == range_list(from, until).count(day => any stay in record.stays { covers(stay, day) })
 
   prove every day in from..until {
-    is_in_facility(periods, day) == any stay in record.stays { covers(stay, day) }
+    is_in_facility(stints, day) == any stay in record.stays { covers(stay, day) }
   }
 }
 
@@ -64,7 +64,7 @@ proof fn facility_days_are_recorded(record: Record, as_of: Date, from: Int) {
 pub proof fn a_gap_never_counts(record: Record, as_of: Date, later: Stay, day: Int) {
   require record.stays.has(later), day < epoch_day(later.admitted)
 
-  claim if is_in_facility(record.periods(as_of), day) {
+  claim if is_in_facility(record.stints(as_of), day) {
     any stay in record.stays { stay.discharged is not none and covers(stay, day) }
   }
 }
@@ -76,7 +76,7 @@ pub proof fn a_discharge_is_never_overlooked(record: Record, as_of: Date, ended:
 
   spec left = epoch_day(ended.discharged else ended.admitted)
 
-  claim if is_in_facility(record.periods(as_of), day) {
+  claim if is_in_facility(record.stints(as_of), day) {
     any stay in record.stays {
       covers(stay, day) and (stay.discharged is not none or epoch_day(stay.admitted) >= left)
     }
@@ -86,7 +86,7 @@ pub proof fn a_discharge_is_never_overlooked(record: Record, as_of: Date, ended:
 // Nobody is taken to be confined by a discharge that's decades away, as a stand-in for "unknown" or
 // a mistyped century is. Each day that's counted is in an open stay, or in one of under 30 years.
 pub proof fn a_stand_in_discharge_never_counts(record: Record, as_of: Date, day: Int) {
-  claim if is_in_facility(record.periods(as_of), day) {
+  claim if is_in_facility(record.stints(as_of), day) {
     any stay in record.stays {
       covers(stay, day) and (stay.discharged else stay.admitted).year < stay.admitted.year + 30
     }
@@ -153,13 +153,13 @@ pub proof fn a_long_stay_is_never_denied(record: Record, as_of: Date, long: Stay
 
   claim decide(record, as_of).is_waived
 
-  periods = record.periods(as_of)
-  found = confinements(periods)
-  decision.qualifying_is_found(record.issued, periods, found)
-  if periods.first_where(each => is_elapsed_part(each, long, as_of)) is some(period)
-      and found.first_where(each => includes(each, period)) is some(whole) {
+  stints = record.stints(as_of)
+  found = confinements(stints)
+  decision.qualifying_is_found(record.issued, stints, found)
+  if stints.first_where(each => is_elapsed_part(each, long, as_of)) is some(stint)
+      and found.first_where(each => includes(each, stint)) is some(whole) {
     // The confinement that holds the long stay is the one that qualifies.
-    confinement.includes_all_its_days(periods, whole, period)
+    confinement.includes_all_its_days(stints, whole, stint)
     begins_with_a_stay(record, as_of, whole.began)
     dates.first_year_lasts_a_year(record.issued, whole.began)
     prove whole.days >= 90 and dates.past_first_year(record.issued, whole.began)
@@ -167,7 +167,7 @@ pub proof fn a_long_stay_is_never_denied(record: Record, as_of: Date, long: Stay
 }
 
 proof fn begins_with_a_stay(record: Record, as_of: Date, began: Date) {
-  require confinement.begins_on(record.periods(as_of), began)
+  require confinement.begins_on(record.stints(as_of), began)
 
   claim any stay in record.stays { stay.admitted == began }
 }
@@ -183,15 +183,15 @@ pub proof fn order_of_stays_is_ignored(a: Record, b: Record, as_of: Date) {
 
   claim decide(a, as_of) == decide(b, as_of)
 
-  confinement.order_is_ignored(a.periods(as_of), b.periods(as_of))
+  confinement.order_is_ignored(a.stints(as_of), b.stints(as_of))
   decision.renewal_findings_are_shared(a, b, as_of)
 
   prove a.next_admission(as_of) == b.next_admission(as_of)
   prove a.is_still_in(as_of) == b.is_still_in(as_of)
 
-  found = confinements(a.periods(as_of))
-  decision.free_days_are_shared(a, b, as_of, a.periods(as_of), b.periods(as_of), found)
-  free = decision.free_days_of(a, as_of, a.periods(as_of), found)
+  found = confinements(a.stints(as_of))
+  decision.free_days_are_shared(a, b, as_of, a.stints(as_of), b.stints(as_of), found)
+  free = decision.free_days_of(a, as_of, a.stints(as_of), found)
   answers.order_is_ignored(a.withdrawals, b.withdrawals, free, as_of)
 }
 
@@ -224,9 +224,9 @@ pub proof fn a_settled_answer_never_changes(record: Record, as_of: Date, later: 
     if first[i].ruling is not :pending { first[i] == second[i] }
   }
 
-  a = history_of(record, record.periods(as_of), as_of)
+  a = history_of(record, record.stints(as_of), as_of)
 
-  b = history_of(record, record.periods(later), later)
+  b = history_of(record, record.stints(later), later)
 
   the_past_is_kept(record, as_of, later)
   free_days.histories_agree(a, b, epoch_day(as_of))
@@ -241,8 +241,8 @@ pub proof fn a_settled_answer_never_changes(record: Record, as_of: Date, later: 
 proof fn the_past_is_kept(record: Record, as_of: Date, later: Date) {
   require epoch_day(as_of) <= epoch_day(later)
 
-  claim free_days.is_kept(record.periods(as_of), record.periods(later), epoch_day(as_of))
-  claim free_days.is_kept(record.periods(later), record.periods(as_of), epoch_day(as_of))
+  claim free_days.is_kept(record.stints(as_of), record.stints(later), epoch_day(as_of))
+  claim free_days.is_kept(record.stints(later), record.stints(as_of), epoch_day(as_of))
 }
 
 // The harms to the insurer and to the owner, again in plain days and from the record as written.
@@ -283,7 +283,7 @@ spec fn was_lately_certified(certification: Certification, day: Int) -> Bool {
 }
 
 proof fn an_ill_day_is_near_a_certification(record: Record, as_of: Date, date: Date) {
-  spec history = history_of(record, record.periods(as_of), as_of)
+  spec history = history_of(record, record.stints(as_of), as_of)
 
   claim if history.is_free_for_illness(epoch_day(date)) {
     record.certification is some(certification)
@@ -309,7 +309,7 @@ spec fn is_in_or_just_out(record: Record, day: Int) -> Bool {
 proof fn a_free_day_is_near_a_stay(record: Record, as_of: Date, began: Date, day: Int) {
   require day <= epoch_day(as_of)
 
-  claim if history_of(record, record.periods(as_of), as_of).confinement_frees(began, day) {
+  claim if history_of(record, record.stints(as_of), as_of).confinement_frees(began, day) {
     is_in_or_just_out(record, day)
   }
 }
@@ -322,19 +322,19 @@ pub proof fn only_a_waived_claim_has_free_days(record: Record, as_of: Date) {
   claim made.is_waived == not made.free_periods.is_empty()
   claim made.is_waived or every answer in made.answers { answer.ruling is not :waived(_) }
 
-  history = history_of(record, record.periods(as_of), as_of)
+  history = history_of(record, record.stints(as_of), as_of)
 
   prove every day: time.DayNumber {
     if history.is_free(day) { made.is_waived }
   } by {
-    decision.a_free_day_has_qualified(history, confinements(history.periods), day)
+    decision.a_free_day_has_qualified(history, confinements(history.stints), day)
   }
 
   if made.free_periods.first() is some(period) {
     prove history.is_free(period.from.day_number()) or history.is_free(as_of.day_number())
   }
 
-  decision.qualifying_frees_a_day(history, confinements(history.periods))
+  decision.qualifying_frees_a_day(history, confinements(history.stints))
 }
 
 // An owner who was first admitted after the first year is never charged while a stay that has had
@@ -359,16 +359,16 @@ proof fn a_long_stay_frees(record: Record, as_of: Date, long: Stay, day: Int) {
   require epoch_day(long.admitted) + 90 <= day <= epoch_day(as_of)
   require long.discharged is not some(left) or day <= epoch_day(left) + 90
 
-  spec periods = record.periods(as_of)
-  spec history = history_of(record, periods, as_of)
+  spec stints = record.stints(as_of)
+  spec history = history_of(record, stints, as_of)
 
-  claim if confinements(periods) returns _ { history.is_free_for_confinement(day) }
+  claim if confinements(stints) returns _ { history.is_free_for_confinement(day) }
 
-  if periods.first_where(each => is_elapsed_part(each, long, as_of)) is some(period)
-      and confinements(periods).first_where(each => includes(each, period)) is some(whole) {
+  if stints.first_where(each => is_elapsed_part(each, long, as_of)) is some(stint)
+      and confinements(stints).first_where(each => includes(each, stint)) is some(whole) {
     begins_with_a_stay(record, as_of, whole.began)
     dates.first_year_lasts_a_year(record.issued, whole.began)
-    free_days.a_long_period_frees(history, whole, period, day)
+    free_days.a_long_stint_frees(history, whole, stint, day)
   }
 }
 
@@ -446,10 +446,10 @@ pub proof fn a_renewal_takes_no_free_day(
     any period in decide(renewed, as_of).free_periods { period.has(day) }
   }
 
-  a = history_of(record, record.periods(as_of), as_of)
-  b = history_of(renewed, renewed.periods(as_of), as_of)
+  a = history_of(record, record.stints(as_of), as_of)
+  b = history_of(renewed, renewed.stints(as_of), as_of)
   starts_are_kept(record, renewed, as_of)
-  prove a.periods == b.periods and record.is_still_in(as_of) == renewed.is_still_in(as_of)
+  prove a.stints == b.stints and record.is_still_in(as_of) == renewed.is_still_in(as_of)
   prove a.is_free_for_confinement(day) == b.is_free_for_confinement(day)
   prove a.is_free_for_confinement(epoch_day(as_of)) == b.is_free_for_confinement(epoch_day(as_of))
   prove if a.is_free(day) { b.is_free(day) }
@@ -466,10 +466,10 @@ pub proof fn a_renewal_changes_no_earlier_answer(record: Record, renewed: Record
     if adds_none_by(record, renewed, first[i].withdrawal.date) { first[i] == second[i] }
   }
 
-  a = history_of(record, record.periods(as_of), as_of)
-  b = history_of(renewed, renewed.periods(as_of), as_of)
+  a = history_of(record, record.stints(as_of), as_of)
+  b = history_of(renewed, renewed.stints(as_of), as_of)
   starts_are_kept(record, renewed, as_of)
-  prove a.periods == b.periods
+  prove a.stints == b.stints
   answers.withdrawals_line_up(first, second, record.withdrawals)
   prove every i in 0..first.size {
     if adds_none_by(record, renewed, first[i].withdrawal.date) { first[i] == second[i] }

@@ -2,7 +2,7 @@
 
 import json { Json }
 import time { Date, epoch_day }
-import ./confinement { Period }
+import ./confinement { Stint }
 
 // A stay in a nursing facility. `discharged` is none while the owner is still there. A
 // discharge that's decades away stands for "unknown" or was mistyped, and would count time at home.
@@ -70,18 +70,18 @@ fn lacks_a_discharge(stays: [Stay]) -> Bool {
 }
 
 // The owner's time in facilities up to `as_of`.
-internal fn Record.periods(self, as_of: Date) -> List<Period> {
-  claim every period in result {
-    any stay in @stays { is_elapsed_part(period, stay, as_of) }
+internal fn Record.stints(self, as_of: Date) -> List<Stint> {
+  claim every stint in result {
+    any stay in @stays { is_elapsed_part(stint, stay, as_of) }
   }
 
   claim every stay in @stays {
     if epoch_day(stay.admitted) <= epoch_day(as_of) {
-      any period in result { is_elapsed_part(period, stay, as_of) }
+      any stint in result { is_elapsed_part(stint, stay, as_of) }
     }
   }
 
-  @stays.filter_map(stay => stay.period(as_of))
+  @stays.filter_map(stay => stay.stint(as_of))
 }
 
 // The earliest admission after `as_of`.
@@ -107,10 +107,10 @@ internal fn Record.is_still_in(self, as_of: Date) -> Bool {
   @stays.any(stay => stay.admitted <= as_of and (stay.discharged is not some(date) or as_of < date))
 }
 
-fn Stay.period(self, as_of: Date) -> Period? {
+fn Stay.stint(self, as_of: Date) -> Stint? {
   if @admitted.is_after(as_of) { return none }
   discharged = if @discharged is some(date) and date.is_before(as_of) { date } else { as_of }
-  Period { admitted: @admitted, discharged }
+  Stint { admitted: @admitted, discharged }
 }
 
 // The contents are JSON for this record, however it's spaced or ordered, and have no other field.
@@ -130,10 +130,10 @@ pub spec fn is_certified_alike(a: Record, b: Record) -> Bool {
     and a.certification?.life_expectancy_months == b.certification?.life_expectancy_months
 }
 
-// The period is the stay, cut off at `as_of` if it hadn't ended by then.
-pub spec fn is_elapsed_part(period: Period, stay: Stay, as_of: Date) -> Bool {
-  period.admitted == stay.admitted
-    and epoch_day(period.discharged) == min(epoch_day(stay.discharged else as_of), epoch_day(as_of))
+// The stint is the stay, cut off at `as_of` if it hadn't ended by then.
+pub spec fn is_elapsed_part(stint: Stint, stay: Stay, as_of: Date) -> Bool {
+  stint.admitted == stay.admitted
+    and epoch_day(stint.discharged) == min(epoch_day(stay.discharged else as_of), epoch_day(as_of))
 }
 
 // The owner is in this facility on the day, which isn't the day of its discharge.

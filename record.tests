@@ -147,7 +147,7 @@ test "an open stay may be repeated, or follow a transfer" {
 
 test "a stay only runs up to the date of the decision" {
   record = parse(written([each("2024-01-01", "2024-01-01 2051-05-19")]))
-  expect record.periods(date("2023-12-31")).is_empty()
-  expect record.periods(date("2024-03-01"))
-    == [Period { admitted: date("2024-01-01"), discharged: date("2024-03-01") }]
+  expect record.stints(date("2023-12-31")).is_empty()
+  expect record.stints(date("2024-03-01"))
+    == [Stint { admitted: date("2024-01-01"), discharged: date("2024-03-01") }]
 }

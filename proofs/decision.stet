@@ -2,19 +2,19 @@
 
 part of decision
 
-pub proof fn qualifying_is_found(issued: Date, periods: [Period], found: [Confinement]) {
-  require every each in found { is_confinement(periods, each) }
-  require every period in periods {
-    any each in found { includes(each, period) }
+pub proof fn qualifying_is_found(issued: Date, stints: [Stint], found: [Confinement]) {
+  require every each in found { is_confinement(stints, each) }
+  require every stint in stints {
+    any each in found { includes(each, stint) }
   }
 
-  claim was_confined_long_enough(issued, periods)
+  claim was_confined_long_enough(issued, stints)
     == any each in found { past_first_year(issued, each.began) and each.days >= 90 }
 
-  prove every first in periods {
-    every last in periods {
-      if not is_bridged(periods, first.admitted)
-          and reaches_ninety_days(periods, first.admitted, last.discharged) {
+  prove every first in stints {
+    every last in stints {
+      if not is_bridged(stints, first.admitted)
+          and reaches_ninety_days(stints, first.admitted, last.discharged) {
         any each in found { each.began == first.admitted and each.days >= 90 }
       }
     }
@@ -23,9 +23,9 @@ pub proof fn qualifying_is_found(issued: Date, periods: [Period], found: [Confin
       time.epoch_day_round_trip(whole.began)
       time.epoch_day_round_trip(first.admitted)
       prove whole.began == first.admitted
-      confinement.nothing_bridges_past(periods, whole, last, last.discharged)
+      confinement.nothing_bridges_past(stints, whole, last, last.discharged)
       confinement.days_add_up(
-        periods,
+        stints,
         epoch_day(whole.began),
         epoch_day(last.discharged),
         epoch_day(whole.ended),
@@ -36,41 +36,37 @@ pub proof fn qualifying_is_found(issued: Date, periods: [Period], found: [Confin
 
 proof fn confinement_finding_is_true(
   record: Record,
-  periods: [Period],
+  stints: [Stint],
   as_of: Date,
   found: Confinement,
 ) {
-  require is_confinement(periods, found)
+  require is_confinement(stints, found)
 
-  claim is_true_of(judge_confinement(record.issued, found), record, periods, as_of)
+  claim is_true_of(judge_confinement(record.issued, found), record, stints, as_of)
 }
 
-proof fn each_confinement_is_reported(
-  periods: [Period],
-  found: [Confinement],
-  findings: [Finding],
-) {
-  require every each in found { is_confinement(periods, each) }
-  require every period in periods {
-    any each in found { includes(each, period) }
+proof fn each_confinement_is_reported(stints: [Stint], found: [Confinement], findings: [Finding]) {
+  require every each in found { is_confinement(stints, each) }
+  require every stint in stints {
+    any each in found { includes(each, stint) }
   }
 
   require every i in 1..found.size { epoch_day(found[i - 1].ended) < epoch_day(found[i].began) }
   require findings.size == found.size
   require every i in 0..found.size { subject_of(findings[i]) == :confinement(found[i].began) }
 
-  claim every period in periods {
-    if not is_bridged(periods, period.admitted) {
-      any finding in findings { subject_of(finding) == :confinement(period.admitted) }
+  claim every stint in stints {
+    if not is_bridged(stints, stint.admitted) {
+      any finding in findings { subject_of(finding) == :confinement(stint.admitted) }
     }
   }
 
   claim is_in_order(findings)
 
   // An admission that isn't bridged begins the confinement that includes it.
-  prove every period in periods {
-    if not is_bridged(periods, period.admitted) {
-      any each in found { each.began == period.admitted }
+  prove every stint in stints {
+    if not is_bridged(stints, stint.admitted) {
+      any each in found { each.began == stint.admitted }
     }
   }
 
@@ -79,16 +75,11 @@ proof fn each_confinement_is_reported(
   }
 }
 
-proof fn each_renewal_is_reported(
-  record: Record,
-  periods: [Period],
-  as_of: Date,
-  judged: [Finding],
-) {
+proof fn each_renewal_is_reported(record: Record, stints: [Stint], as_of: Date, judged: [Finding]) {
   require judged == judge_renewals(record, as_of)
 
   claim every finding in judged {
-    subject_of(finding) is :renewal(_) and is_true_of(finding, record, periods, as_of)
+    subject_of(finding) is :renewal(_) and is_true_of(finding, record, stints, as_of)
   }
 
   claim judged.any(finding => is_a_ground(finding))
@@ -146,13 +137,13 @@ pub proof fn free_days_are_shared(
   a: Record,
   b: Record,
   as_of: Date,
-  of_a: [Period],
-  of_b: [Period],
+  of_a: [Stint],
+  of_b: [Stint],
   found: [Confinement],
 ) {
   require is_certified_alike(a, b), is_permutation(renewals_of(a), renewals_of(b))
-  require every period in of_a { of_b.has(period) }
-  require every period in of_b { of_a.has(period) }
+  require every stint in of_a { of_b.has(stint) }
+  require every stint in of_b { of_a.has(stint) }
 
   claim free_days_of(a, as_of, of_a, found) == free_days_of(b, as_of, of_b, found)
 
@@ -170,17 +161,17 @@ pub proof fn free_days_are_shared(
   )
 }
 
-proof fn free_days_are_right(record: Record, as_of: Date, periods: [Period], found: [Confinement]) {
-  require every each in found { is_confinement(periods, each) }
-  require every period in periods {
-    any each in found { includes(each, period) }
+proof fn free_days_are_right(record: Record, as_of: Date, stints: [Stint], found: [Confinement]) {
+  require every each in found { is_confinement(stints, each) }
+  require every stint in stints {
+    any each in found { includes(each, stint) }
   }
 
   require every i in 1..found.size { epoch_day(found[i - 1].ended) < epoch_day(found[i].began) }
 
-  spec history = history_of(record, periods, as_of)
+  spec history = history_of(record, stints, as_of)
 
-  claim free_days_of(record, as_of, periods, found).is_right_for(history)
+  claim free_days_of(record, as_of, stints, found).is_right_for(history)
 
   chosen = qualifying(record.issued, found)
   prove free_days.are_apart(found)
@@ -195,7 +186,7 @@ proof fn free_days_are_right(record: Record, as_of: Date, periods: [Period], fou
     a_confinement_that_frees_qualifies(history, found, began, day)
   }
 
-  free_days.new_is_right(history, periods, chosen, illness_starts(record, as_of))
+  free_days.new_is_right(history, stints, chosen, illness_starts(record, as_of))
 }
 
 proof fn a_confinement_that_frees_qualifies(
@@ -204,9 +195,9 @@ proof fn a_confinement_that_frees_qualifies(
   began: Date,
   day: Int,
 ) {
-  require every each in found { is_confinement(history.periods, each) }
-  require every period in history.periods {
-    any each in found { includes(each, period) }
+  require every each in found { is_confinement(history.stints, each) }
+  require every stint in history.stints {
+    any each in found { includes(each, stint) }
   }
 
   claim if history.confinement_frees(began, day) {
@@ -214,53 +205,53 @@ proof fn a_confinement_that_frees_qualifies(
   }
 
   if history.confinement_frees(began, day)
-      and history.periods.first_where(each => each.admitted == began) is some(first)
+      and history.stints.first_where(each => each.admitted == began) is some(first)
       and found.first_where(each => includes(each, first)) is some(whole) {
-    begins_its_confinement(history.periods, whole, first)
+    begins_its_confinement(history.stints, whole, first)
     free_days.a_free_day_has_a_stay(history, whole, day)
     prove qualifying(history.issued, found).has(whole)
   }
 }
 
-proof fn begins_its_confinement(periods: [Period], whole: Confinement, first: Period) {
-  require is_confinement(periods, whole), periods.has(first), includes(whole, first)
-  require not is_bridged(periods, first.admitted)
+proof fn begins_its_confinement(stints: [Stint], whole: Confinement, first: Stint) {
+  require is_confinement(stints, whole), stints.has(first), includes(whole, first)
+  require not is_bridged(stints, first.admitted)
 
   claim whole.began == first.admitted
 }
 
 pub proof fn a_free_day_has_qualified(history: History, found: [Confinement], day: Int) {
-  require every each in found { is_confinement(history.periods, each) }
-  require every period in history.periods {
-    any each in found { includes(each, period) }
+  require every each in found { is_confinement(history.stints, each) }
+  require every stint in history.stints {
+    any each in found { includes(each, stint) }
   }
 
   claim if history.is_free_for_confinement(day) {
-    was_confined_long_enough(history.issued, history.periods)
+    was_confined_long_enough(history.issued, history.stints)
   }
 
-  qualifying_is_found(history.issued, history.periods, found)
-  if history.periods.first_where(each => history.confinement_frees(each.admitted, day))
+  qualifying_is_found(history.issued, history.stints, found)
+  if history.stints.first_where(each => history.confinement_frees(each.admitted, day))
         is some(first)
       and found.first_where(each => includes(each, first)) is some(whole) {
-    begins_its_confinement(history.periods, whole, first)
+    begins_its_confinement(history.stints, whole, first)
     free_days.a_free_day_has_a_stay(history, whole, day)
   }
 }
 
 // A confinement that qualifies makes its last day free, and an illness its first.
 pub proof fn qualifying_frees_a_day(history: History, found: [Confinement]) {
-  require every each in found { is_confinement(history.periods, each) }
-  require every period in history.periods {
-    any each in found { includes(each, period) }
+  require every each in found { is_confinement(history.stints, each) }
+  require every stint in history.stints {
+    any each in found { includes(each, stint) }
   }
 
-  claim if was_confined_long_enough(history.issued, history.periods)
+  claim if was_confined_long_enough(history.issued, history.stints)
       or not history.illness_starts.is_empty() {
     any day: time.DayNumber { history.is_free(day) }
   }
 
-  qualifying_is_found(history.issued, history.periods, found)
+  qualifying_is_found(history.issued, history.stints, found)
   if found.first_where(each => past_first_year(history.issued, each.began) and each.days >= 90)
       is some(whole) {
     free_days.its_last_day_is_free(history, whole)
