@@ -67,10 +67,10 @@ pub fn FreeDays.latest_by(self, date: Date) -> Date? {
   latest_day_by(@all, date.day_number()).map(day => Date.from_day_number(day))
 }
 
-// `is_in_facility` says whether the owner is still in one on `as_of`.
-pub fn FreeDays.free_periods(self, as_of: Date, is_in_facility: Bool) -> List<FreePeriod> {
+// `is_still_admitted` says whether the owner is still in a facility on `as_of`.
+pub fn FreeDays.free_periods(self, as_of: Date, is_still_admitted: Bool) -> List<FreePeriod> {
   // A day in a facility is free for a confinement only if it's part of that confinement.
-  is_open = is_in_facility and has_day(@confined, as_of)
+  is_open = is_still_admitted and has_day(@confined, as_of)
   @all.map(span => FreePeriod {
     from: Date.from_day_number(span.from),
     through: if is_open and as_of.day_number() <= span.through {
@@ -188,9 +188,9 @@ pub spec fn History.has_free_periods(
   self,
   listed: [FreePeriod],
   as_of: Date,
-  is_in_facility: Bool,
+  is_still_admitted: Bool,
 ) -> Bool {
-  is_open = is_in_facility and @is_free_for_confinement(epoch_day(as_of))
+  is_open = is_still_admitted and @is_free_for_confinement(epoch_day(as_of))
   (every period in listed { period.has(epoch_day(period.from)) })
     and (every i in 1..listed.size {
       listed[i - 1].through is some(last) and epoch_day(last) + 1 < epoch_day(listed[i].from)

@@ -9,7 +9,8 @@ import ./dates
 import ./decision { Finding, decide, history_of }
 import ./free_days
 import ./record {
-  Certification, Record, Renewal, Stay, covers, is_certified_alike, is_elapsed_part, renewals_of,
+  Certification, Record, Renewal, Stay, is_in_stay, is_certified_alike, is_elapsed_part,
+  renewals_of,
 }
 
 // The harms that must never happen, in plain days and in terms of the record as it was written.
@@ -27,7 +28,7 @@ pub proof fn no_waiver_without_ninety_real_days(record: Record, as_of: Date) {
   spec until = epoch_day(as_of)
 
   claim if decide(record, as_of).is_waived {
-    range_list(from, until).count(day => any stay in record.stays { covers(stay, day) }) >= 90
+    range_list(from, until).count(day => any stay in record.stays { is_in_stay(stay, day) }) >= 90
   }
 
   stints = record.stints(as_of)
@@ -52,10 +53,10 @@ proof fn facility_days_are_recorded(record: Record, as_of: Date, from: Int) {
   spec until = epoch_day(as_of)
 
   claim days_in_facility(stints, from, until)
-    == range_list(from, until).count(day => any stay in record.stays { covers(stay, day) })
+    == range_list(from, until).count(day => any stay in record.stays { is_in_stay(stay, day) })
 
   prove every day in from..until {
-    is_in_facility(stints, day) == any stay in record.stays { covers(stay, day) }
+    is_in_facility(stints, day) == any stay in record.stays { is_in_stay(stay, day) }
   }
 }
 
@@ -65,7 +66,7 @@ pub proof fn a_gap_never_counts(record: Record, as_of: Date, later: Stay, day: I
   require record.stays.has(later), day < epoch_day(later.admitted)
 
   claim if is_in_facility(record.stints(as_of), day) {
-    any stay in record.stays { stay.discharged is not none and covers(stay, day) }
+    any stay in record.stays { stay.discharged is not none and is_in_stay(stay, day) }
   }
 }
 
@@ -78,7 +79,7 @@ pub proof fn a_discharge_is_never_overlooked(record: Record, as_of: Date, ended:
 
   claim if is_in_facility(record.stints(as_of), day) {
     any stay in record.stays {
-      covers(stay, day) and (stay.discharged is not none or epoch_day(stay.admitted) >= left)
+      is_in_stay(stay, day) and (stay.discharged is not none or epoch_day(stay.admitted) >= left)
     }
   }
 }
@@ -88,7 +89,7 @@ pub proof fn a_discharge_is_never_overlooked(record: Record, as_of: Date, ended:
 pub proof fn a_stand_in_discharge_never_counts(record: Record, as_of: Date, day: Int) {
   claim if is_in_facility(record.stints(as_of), day) {
     any stay in record.stays {
-      covers(stay, day) and (stay.discharged else stay.admitted).year < stay.admitted.year + 30
+      is_in_stay(stay, day) and (stay.discharged else stay.admitted).year < stay.admitted.year + 30
     }
   }
 }
@@ -149,7 +150,7 @@ pub proof fn a_long_stay_is_never_denied(record: Record, as_of: Date, long: Stay
   require every stay in record.stays { days_after_issue(record, stay.admitted) >= 366 }
   require record.stays.has(long)
   require epoch_day(long.admitted) + 90 <= epoch_day(as_of)
-  require covers(long, epoch_day(long.admitted) + 89)
+  require is_in_stay(long, epoch_day(long.admitted) + 89)
 
   claim decide(record, as_of).is_waived
 
@@ -175,7 +176,7 @@ proof fn begins_with_a_stay(record: Record, as_of: Date, began: Date) {
 // The whole decision, with its findings, periods, answers and totals, depends only on which stays,
 // renewals and withdrawals a record lists. Their order makes no difference, and nor does listing a
 // stay twice.
-pub proof fn order_of_stays_is_ignored(a: Record, b: Record, as_of: Date) {
+pub proof fn order_within_a_record_is_ignored(a: Record, b: Record, as_of: Date) {
   require is_certified_alike(a, b), is_permutation(renewals_of(a), renewals_of(b))
   require every stay in a.stays { b.stays.has(stay) }
   require every stay in b.stays { a.stays.has(stay) }
@@ -302,7 +303,7 @@ proof fn an_ill_day_is_near_a_certification(record: Record, as_of: Date, date: D
 
 spec fn is_in_or_just_out(record: Record, day: Int) -> Bool {
   any stay in record.stays {
-    covers(stay, day) or stay.discharged is some(left) and 0 <= day - epoch_day(left) <= 90
+    is_in_stay(stay, day) or stay.discharged is some(left) and 0 <= day - epoch_day(left) <= 90
   }
 }
 
@@ -343,7 +344,7 @@ pub proof fn a_long_stay_is_never_charged(record: Record, as_of: Date, long: Sta
   spec day = epoch_day(answer.withdrawal.date)
 
   require every stay in record.stays { days_after_issue(record, stay.admitted) >= 366 }
-  require record.stays.has(long), covers(long, epoch_day(long.admitted) + 89)
+  require record.stays.has(long), is_in_stay(long, epoch_day(long.admitted) + 89)
   require epoch_day(long.admitted) + 90 <= day
   require long.discharged is not some(left) or day <= epoch_day(left) + 90
   require decide(record, as_of).answers.has(answer)
@@ -355,7 +356,7 @@ pub proof fn a_long_stay_is_never_charged(record: Record, as_of: Date, long: Sta
 
 proof fn a_long_stay_frees(record: Record, as_of: Date, long: Stay, day: Int) {
   require every stay in record.stays { days_after_issue(record, stay.admitted) >= 366 }
-  require record.stays.has(long), covers(long, epoch_day(long.admitted) + 89)
+  require record.stays.has(long), is_in_stay(long, epoch_day(long.admitted) + 89)
   require epoch_day(long.admitted) + 90 <= day <= epoch_day(as_of)
   require long.discharged is not some(left) or day <= epoch_day(left) + 90
 

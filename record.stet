@@ -102,7 +102,7 @@ internal fn Record.next_admission(self, as_of: Date) -> Date? {
 
 // Whether the owner is in a facility on this date, and isn't discharged until a later one.
 internal fn Record.is_still_in(self, as_of: Date) -> Bool {
-  claim result == any stay in @stays { covers(stay, epoch_day(as_of)) }
+  claim result == any stay in @stays { is_in_stay(stay, epoch_day(as_of)) }
 
   @stays.any(stay => stay.admitted <= as_of and (stay.discharged is not some(date) or as_of < date))
 }
@@ -137,7 +137,7 @@ pub spec fn is_elapsed_part(stint: Stint, stay: Stay, as_of: Date) -> Bool {
 }
 
 // The owner is in this facility on the day, which isn't the day of its discharge.
-pub spec fn covers(stay: Stay, day: Int) -> Bool {
+pub spec fn is_in_stay(stay: Stay, day: Int) -> Bool {
   epoch_day(stay.admitted) <= day
     and (stay.discharged is not some(discharged) or day < epoch_day(discharged))
 }

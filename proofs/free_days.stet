@@ -280,11 +280,15 @@ pub proof fn free_periods_are_right(
   free: FreeDays,
   history: History,
   as_of: Date,
-  is_in_facility: Bool,
+  is_still_admitted: Bool,
 ) {
   require free.is_right_for(history), history.stops_at(as_of)
 
-  claim history.has_free_periods(free.free_periods(as_of, is_in_facility), as_of, is_in_facility)
+  claim history.has_free_periods(
+    free.free_periods(as_of, is_still_admitted),
+    as_of,
+    is_still_admitted,
+  )
 
   prove every span in free.all { span.from <= epoch_day(as_of) } by {
     spans.has_no_neighbor(free.all, span)
