@@ -12,7 +12,7 @@ import ./confinement {
 }
 import ./dates { is_after_first_year, past_first_year }
 import ./free_days { FreeDays, FreePeriod, History }
-import ./record { Certification, Record, Renewal, is_certified_alike, renewals_of }
+import ./record { Certification, Months, Record, Renewal, is_certified_alike, renewals_of }
 
 const max_life_expectancy_months = 12
 
@@ -233,13 +233,36 @@ fn judge_confinement(issued: Date, found: Confinement) -> Finding {
   :confinement_qualifies(found.began, ninetieth_day, found.days)
 }
 
+// Whether what a physician certified qualifies the owner, or else the first reason that it doesn't.
+type Standing = qualifies | in_future | too_early | too_long
+
+// The one rule for a certification and for its renewals. The first year is tested on the diagnosis,
+// since a renewal is of the same illness.
+fn standing(issued: Date, diagnosed: Date, dated: Date, months: Months, as_of: Date) -> Standing {
+  if dated.is_after(as_of) { return :in_future }
+  if not is_after_first_year(issued, diagnosed) { return :too_early }
+  if months > max_life_expectancy_months { return :too_long }
+  :qualifies
+}
+
 fn judge_illness(issued: Date, certification: Certification, as_of: Date) -> Finding {
   diagnosed = certification.diagnosed
   months = certification.life_expectancy_months
-  if diagnosed.is_after(as_of) { return :diagnosis_in_future(diagnosed) }
-  if not is_after_first_year(issued, diagnosed) { return :diagnosis_too_early(diagnosed) }
-  if months > max_life_expectancy_months { return :life_expectancy_too_long(months) }
-  :illness_qualifies(diagnosed, months)
+  match standing(issued, diagnosed, dated: diagnosed, months, as_of) {
+    :qualifies => :illness_qualifies(diagnosed, months)
+    :in_future => :diagnosis_in_future(diagnosed)
+    :too_early => :diagnosis_too_early(diagnosed)
+    :too_long => :life_expectancy_too_long(months)
+  }
+}
+
+fn judge_renewal(issued: Date, diagnosed: Date, renewal: Renewal, as_of: Date) -> Finding {
+  match standing(issued, diagnosed, renewal.certified, renewal.life_expectancy_months, as_of) {
+    :qualifies => :renewal_qualifies(renewal)
+    :in_future => :renewal_in_future(renewal)
+    :too_early => :renewal_of_early_diagnosis(renewal)
+    :too_long => :renewal_too_long(renewal)
+  }
 }
 
 fn judge_renewals(record: Record, as_of: Date) -> List<Finding> {
@@ -253,17 +276,6 @@ fn in_order(renewals: [Renewal]) -> List<Renewal> {
   claim result.sorted((a, b) => renewal_comes_before(a, b))
 
   renewals.sorted_by(each => (each.certified.day_number(), each.life_expectancy_months))
-}
-
-// A renewal is of the same illness, so it can't get a diagnosis out of the first year.
-fn judge_renewal(issued: Date, diagnosed: Date, renewal: Renewal, as_of: Date) -> Finding {
-  if renewal.certified.is_after(as_of) { return :renewal_in_future(renewal) }
-  if not is_after_first_year(issued, diagnosed) { return :renewal_of_early_diagnosis(renewal) }
-  if renewal.life_expectancy_months > max_life_expectancy_months {
-    return :renewal_too_long(renewal)
-  }
-
-  :renewal_qualifies(renewal)
 }
 
 // The rules, for claims.
