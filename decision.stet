@@ -48,39 +48,16 @@ pub fn Finding.qualifies(self) -> Bool {
   self is :confinement_qualifies(_, _, _) | :illness_qualifies(_, _) | :renewal_qualifies(_)
 }
 
+// Cuts the stays off at `as_of`, and joins them into confinements. Then it judges each ground,
+// works out the days that those that qualify make free, and answers each withdrawal from those
+// days.
 pub fn decide(record: Record, as_of: Date) -> Decision {
-  spec stints = record.stints(as_of)
-  spec history = history_of(record, stints, as_of)
+  spec history = history_of(record, record.stints(as_of), as_of)
 
   claim result.is_waived
-    == (was_confined_long_enough(record.issued, stints) or is_terminally_ill(record, as_of))
+    == (was_confined_long_enough(record.issued, history.stints) or is_terminally_ill(record, as_of))
   claim result.is_waived == result.findings.any(finding => is_a_ground(finding))
-  claim every finding in result.findings { is_true_of(finding, record, stints, as_of) }
-
-  // Nothing goes without a finding.
-  claim every stint in stints {
-    if not is_bridged(stints, stint.admitted) {
-      any finding in result.findings { subject_of(finding) == :confinement(stint.admitted) }
-    }
-  }
-
-  claim if any stay in record.stays { epoch_day(stay.admitted) > epoch_day(as_of) } {
-    any finding in result.findings { subject_of(finding) == :future_stays }
-  }
-
-  claim if record.certification is not none {
-    any finding in result.findings { subject_of(finding) == :certification }
-  }
-
-  // A renewal has a finding for each time that it's listed.
-  claim every renewal: Renewal {
-    result.findings.count(finding => subject_of(finding) == :renewal(renewal))
-      == renewals_of(record).count_of(renewal)
-  }
-
-  // They come in order, and so nothing else has two.
-  claim is_in_order(result.findings)
-
+  claim are_findings_of(result.findings, record, history.stints, as_of)
   claim history.has_free_periods(result.free_periods, as_of, record.is_still_in(as_of))
   claim answers_each(result.answers, record.withdrawals)
   claim every answer in result.answers { is_right_answer(answer, history, as_of) }
@@ -90,41 +67,15 @@ pub fn decide(record: Record, as_of: Date) -> Decision {
   claim never panics
   claim terminates
 
-  elapsed = record.stints(as_of)
-  found = confinements(elapsed)
-  var findings = found.map(each => judge_confinement(record.issued, each))
-  proof qualifying_is_found(record.issued, stints, found)
-  prove every each in found {
-    is_true_of(judge_confinement(record.issued, each), record, stints, as_of)
-  } by {
-    confinement_finding_is_true(record, stints, as_of, each)
-  }
-
-  prove every finding in findings { is_true_of(finding, record, stints, as_of) }
-  proof each_confinement_is_reported(stints, found, findings)
-
-  if record.next_admission(as_of) is some(admitted) {
-    findings.push(:admission_in_future(admitted))
-  }
-
-  if record.certification is some(certification) {
-    findings.push(judge_illness(record.issued, certification, as_of))
-  }
-
-  renewed = judge_renewals(record, as_of)
-  proof each_renewal_is_reported(record, stints, as_of, renewed)
-  prove every finding in findings { is_true_of(finding, record, stints, as_of) }
-  prove findings.any(finding => is_a_ground(finding))
-    == (was_confined_long_enough(record.issued, stints)
-      or is_qualifying_certification(record, as_of))
-  proof renewals_come_last(findings, renewed)
-  findings.append(renewed)
-
-  free = free_days_of(record, as_of, elapsed, found)
-  proof free_days_are_right(record, as_of, elapsed, found)
-  proof free_days.free_periods_are_right(free, history, as_of, record.is_still_in(as_of))
-  proof answers.answers_are_right(record.withdrawals, free, history, as_of)
+  stints = record.stints(as_of)
+  found = confinements(stints)
+  findings = judge_all(record, as_of, found)
+  free = free_days_of(record, as_of, stints, found)
   answered = answer_all(record.withdrawals, free, as_of)
+
+  proof findings_are_right(record, as_of, stints, found)
+  proof money_is_right(record, as_of, stints, found)
+
   Decision {
     is_waived: findings.any(finding => finding.qualifies()),
     findings,

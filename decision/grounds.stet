@@ -1,36 +1,23 @@
-// Judges the two grounds for a waiver: a confinement, and an illness with its renewals.
+// Judges the two grounds for a waiver: a confinement, and an illness with its renewals. Each
+// gets a finding, and those that qualify make days free.
 
 part of decision
 
 const max_life_expectancy_months = 12
 
-internal fn free_days_of(
-  record: Record,
-  as_of: Date,
-  stints: [Stint],
-  found: [Confinement],
-) -> FreeDays {
-  diagnosed = record.certification?.diagnosed
-  FreeDays.new(stints, qualifying(record.issued, found), diagnosed, illness_starts(record, as_of))
-}
+// Returns the findings in the order that a Decision lists them.
+fn judge_all(record: Record, as_of: Date, found: [Confinement]) -> List<Finding> {
+  var findings = found.map(each => judge_confinement(record.issued, each))
+  if record.next_admission(as_of) is some(admitted) {
+    findings.push(:admission_in_future(admitted))
+  }
 
-fn qualifying(issued: Date, found: [Confinement]) -> List<Confinement> {
-  found.filter(each => judge_confinement(issued, each).qualifies())
-}
+  if record.certification is some(certification) {
+    findings.push(judge_illness(record.issued, certification, as_of))
+  }
 
-// The dates from which the illness makes twelve months free, in no particular order.
-internal fn illness_starts(record: Record, as_of: Date) -> List<Date> {
-  claim every date: Date { result.has(date) == is_illness_start(record, as_of, date) }
-  claim result.is_empty() == not is_terminally_ill(record, as_of)
-
-  certification = record.certification else return []
-  diagnosed = certification.diagnosed
-  var starts = certification.renewals
-    .filter(renewal => judge_renewal(record.issued, diagnosed, renewal, as_of).qualifies())
-    .map(renewal => renewal.certified)
-
-  if judge_illness(record.issued, certification, as_of).qualifies() { starts.push(diagnosed) }
-  starts
+  findings.append(judge_renewals(record, as_of))
+  findings
 }
 
 fn judge_confinement(issued: Date, found: Confinement) -> Finding {
@@ -82,4 +69,34 @@ fn in_order(renewals: [Renewal]) -> List<Renewal> {
   claim result.sorted((a, b) => renewal_comes_before(a, b))
 
   renewals.sorted_by(each => (each.certified.day_number(), each.life_expectancy_months))
+}
+
+// Only what qualifies makes days free.
+internal fn free_days_of(
+  record: Record,
+  as_of: Date,
+  stints: [Stint],
+  found: [Confinement],
+) -> FreeDays {
+  diagnosed = record.certification?.diagnosed
+  FreeDays.new(stints, qualifying(record.issued, found), diagnosed, illness_starts(record, as_of))
+}
+
+fn qualifying(issued: Date, found: [Confinement]) -> List<Confinement> {
+  found.filter(each => judge_confinement(issued, each).qualifies())
+}
+
+// The dates from which the illness makes twelve months free, in no particular order.
+internal fn illness_starts(record: Record, as_of: Date) -> List<Date> {
+  claim every date: Date { result.has(date) == is_illness_start(record, as_of, date) }
+  claim result.is_empty() == not is_terminally_ill(record, as_of)
+
+  certification = record.certification else return []
+  diagnosed = certification.diagnosed
+  var starts = certification.renewals
+    .filter(renewal => judge_renewal(record.issued, diagnosed, renewal, as_of).qualifies())
+    .map(renewal => renewal.certified)
+
+  if judge_illness(record.issued, certification, as_of).qualifies() { starts.push(diagnosed) }
+  starts
 }

@@ -57,6 +57,33 @@ pub spec fn history_of(record: Record, stints: [Stint], as_of: Date) -> History 
   }
 }
 
+// Each finding is true, and nothing goes without one. They come in order, and so nothing has two,
+// except that a renewal has one for each time that it's listed.
+pub spec fn are_findings_of(
+  findings: [Finding],
+  record: Record,
+  stints: [Stint],
+  as_of: Date,
+) -> Bool {
+  (every finding in findings { is_true_of(finding, record, stints, as_of) })
+    and (every stint in stints {
+      if not is_bridged(stints, stint.admitted) { reports(findings, :confinement(stint.admitted)) }
+    })
+    and (if any stay in record.stays { epoch_day(stay.admitted) > epoch_day(as_of) } {
+      reports(findings, :future_stays)
+    })
+    and (if record.certification is not none { reports(findings, :certification) })
+    and (every renewal: Renewal {
+      findings.count(finding => subject_of(finding) == :renewal(renewal))
+        == renewals_of(record).count_of(renewal)
+    })
+    and is_in_order(findings)
+}
+
+pub spec fn reports(findings: [Finding], subject: Subject) -> Bool {
+  any finding in findings { subject_of(finding) == subject }
+}
+
 pub spec fn is_a_ground(finding: Finding) -> Bool {
   match finding {
     :confinement_qualifies(_, _, _) | :illness_qualifies(_, _) | :renewal_qualifies(_) => true

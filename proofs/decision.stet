@@ -2,6 +2,42 @@
 
 part of decision
 
+proof fn findings_are_right(record: Record, as_of: Date, stints: [Stint], found: [Confinement]) {
+  require every each in found { is_confinement(stints, each) }
+  require every stint in stints {
+    any each in found { includes(each, stint) }
+  }
+
+  require every i in 1..found.size { epoch_day(found[i - 1].ended) < epoch_day(found[i].began) }
+
+  spec findings = judge_all(record, as_of, found)
+
+  claim are_findings_of(findings, record, stints, as_of)
+  claim findings.any(finding => is_a_ground(finding))
+    == (was_confined_long_enough(record.issued, stints) or is_terminally_ill(record, as_of))
+
+  confined = found.map(each => judge_confinement(record.issued, each))
+  qualifying_is_found(record.issued, stints, found)
+  prove every each in found {
+    is_true_of(judge_confinement(record.issued, each), record, stints, as_of)
+  } by {
+    confinement_finding_is_true(record, stints, as_of, each)
+  }
+
+  prove every finding in confined { is_true_of(finding, record, stints, as_of) }
+  each_confinement_is_reported(stints, found, confined)
+
+  renewed = judge_renewals(record, as_of)
+  others = findings[..findings.size - renewed.size]
+  each_renewal_is_reported(record, stints, as_of, renewed)
+  prove findings == others + renewed
+  prove every finding in others { is_true_of(finding, record, stints, as_of) }
+  prove others.any(finding => is_a_ground(finding))
+    == (was_confined_long_enough(record.issued, stints)
+      or is_qualifying_certification(record, as_of))
+  renewals_come_last(others, renewed)
+}
+
 pub proof fn qualifying_is_found(issued: Date, stints: [Stint], found: [Confinement]) {
   require every each in found { is_confinement(stints, each) }
   require every stint in stints {
@@ -159,6 +195,33 @@ pub proof fn free_days_are_shared(
     illness_starts(a, as_of),
     illness_starts(b, as_of),
   )
+}
+
+proof fn money_is_right(record: Record, as_of: Date, stints: [Stint], found: [Confinement]) {
+  require stints == record.stints(as_of)
+  require every each in found { is_confinement(stints, each) }
+  require every stint in stints {
+    any each in found { includes(each, stint) }
+  }
+
+  require every i in 1..found.size { epoch_day(found[i - 1].ended) < epoch_day(found[i].began) }
+
+  spec history = history_of(record, stints, as_of)
+  spec free = free_days_of(record, as_of, stints, found)
+  spec is_still_admitted = record.is_still_in(as_of)
+
+  claim history.has_free_periods(
+    free.free_periods(as_of, is_still_admitted),
+    as_of,
+    is_still_admitted,
+  )
+  claim every answer in answer_all(record.withdrawals, free, as_of) {
+    is_right_answer(answer, history, as_of)
+  }
+
+  free_days_are_right(record, as_of, stints, found)
+  free_days.free_periods_are_right(free, history, as_of, is_still_admitted)
+  answers.answers_are_right(record.withdrawals, free, history, as_of)
 }
 
 proof fn free_days_are_right(record: Record, as_of: Date, stints: [Stint], found: [Confinement]) {
