@@ -20,12 +20,8 @@ pub data Confinement { began: Date, ended: Date, days: Int, ninetieth_day: Date?
 // Returns the confinements that the stints make up, earliest first. The stints may come in any
 // order, and may overlap.
 pub fn confinements(stints: [Stint]) -> List<Confinement> {
-  claim every found in result { is_confinement(stints, found) }
-  claim every stint in stints {
-    any found in result { includes(found, stint) }
-  }
-
-  claim every i in 1..result.size { epoch_day(result[i - 1].ended) < epoch_day(result[i].began) }
+  claim are_confinements_of(result, stints)
+  claim are_earliest_first(result)
 
   in_order = stints.sorted_by(stint => stint.admitted.day_number())
   first = in_order.first() else return []
@@ -149,4 +145,15 @@ pub spec fn is_confinement(stints: [Stint], found: Confinement) -> Bool {
 pub spec fn includes(found: Confinement, stint: Stint) -> Bool {
   epoch_day(found.began) <= epoch_day(stint.admitted)
     and epoch_day(stint.discharged) <= epoch_day(found.ended)
+}
+
+// Each of `found` is a whole confinement, and between them they have every stint.
+pub spec fn are_confinements_of(found: [Confinement], stints: [Stint]) -> Bool {
+  (every each in found { is_confinement(stints, each) }) and every stint in stints {
+    any each in found { includes(each, stint) }
+  }
+}
+
+pub spec fn are_earliest_first(found: [Confinement]) -> Bool {
+  every i in 1..found.size { epoch_day(found[i - 1].ended) < epoch_day(found[i].began) }
 }

@@ -7,8 +7,9 @@ import ./answers {
   Answer, Totals, add_up, answer_all, answers_each, are_totals_of, is_right_answer,
 }
 import ./confinement {
-  Confinement, Stint, confinements, begins_on, days_in_facility, ends_on, includes, is_bridged,
-  is_confinement, is_ninetieth_day, is_unbroken, required_days,
+  Confinement, Stint, are_confinements_of, are_earliest_first, confinements, begins_on,
+  days_in_facility, ends_on, includes, is_bridged, is_confinement, is_ninetieth_day, is_unbroken,
+  required_days,
 }
 import ./dates { is_after_first_year, past_first_year }
 import ./free_days { FreeDays, FreePeriod, History }
@@ -48,9 +49,8 @@ pub fn Finding.qualifies(self) -> Bool {
   self is :confinement_qualifies(_, _, _) | :illness_qualifies(_, _) | :renewal_qualifies(_)
 }
 
-// Cuts the stays off at `as_of`, and joins them into confinements. Then it judges each ground,
-// works out the days that those that qualify make free, and answers each withdrawal from those
-// days.
+// Cuts the stays off at `as_of`, joins them into confinements, and judges each ground. The grounds
+// that qualify make days free, and those days answer each withdrawal.
 pub fn decide(record: Record, as_of: Date) -> Decision {
   spec history = history_of(record, record.stints(as_of), as_of)
 

@@ -1,14 +1,12 @@
-// Why looking at whole confinements finds every qualifying run of days, and leaves none unreported.
+// Why a decision is right: first its findings on confinements, certifications and renewals, then
+// its free days, and then that neither depends on the order of a record's lists.
 
 part of decision
 
-proof fn findings_are_right(record: Record, as_of: Date, stints: [Stint], found: [Confinement]) {
-  require every each in found { is_confinement(stints, each) }
-  require every stint in stints {
-    any each in found { includes(each, stint) }
-  }
+// Why the findings are true and leave nothing out, and so the verdict is right.
 
-  require every i in 1..found.size { epoch_day(found[i - 1].ended) < epoch_day(found[i].began) }
+proof fn findings_are_right(record: Record, as_of: Date, stints: [Stint], found: [Confinement]) {
+  require are_confinements_of(found, stints), are_earliest_first(found)
 
   spec findings = judge_all(record, as_of, found)
 
@@ -17,32 +15,45 @@ proof fn findings_are_right(record: Record, as_of: Date, stints: [Stint], found:
     == (was_confined_long_enough(record.issued, stints) or is_terminally_ill(record, as_of))
 
   confined = found.map(each => judge_confinement(record.issued, each))
+  renewed = judge_renewals(record, as_of)
+  others = findings[..findings.size - renewed.size]
+  confinement_findings_are_right(record, as_of, stints, found, confined)
+  each_confinement_is_reported(stints, found, confined)
+  each_renewal_is_reported(record, stints, as_of, renewed)
+
+  // Between the confinements' findings and the renewals' come those for any future stays and the
+  // certification.
+  prove findings == others + renewed
+  prove every finding in confined { findings.has(finding) }
+  prove every finding in others { is_true_of(finding, record, stints, as_of) }
+  renewals_come_last(others, renewed)
+}
+
+proof fn confinement_findings_are_right(
+  record: Record,
+  as_of: Date,
+  stints: [Stint],
+  found: [Confinement],
+  judged: [Finding],
+) {
+  require are_confinements_of(found, stints)
+  require judged == found.map(each => judge_confinement(record.issued, each))
+
+  claim every finding in judged { is_true_of(finding, record, stints, as_of) }
+  claim judged.any(finding => is_a_ground(finding))
+    == was_confined_long_enough(record.issued, stints)
+
   qualifying_is_found(record.issued, stints, found)
   prove every each in found {
     is_true_of(judge_confinement(record.issued, each), record, stints, as_of)
   } by {
     confinement_finding_is_true(record, stints, as_of, each)
   }
-
-  prove every finding in confined { is_true_of(finding, record, stints, as_of) }
-  each_confinement_is_reported(stints, found, confined)
-
-  renewed = judge_renewals(record, as_of)
-  others = findings[..findings.size - renewed.size]
-  each_renewal_is_reported(record, stints, as_of, renewed)
-  prove findings == others + renewed
-  prove every finding in others { is_true_of(finding, record, stints, as_of) }
-  prove others.any(finding => is_a_ground(finding))
-    == (was_confined_long_enough(record.issued, stints)
-      or is_qualifying_certification(record, as_of))
-  renewals_come_last(others, renewed)
 }
 
+// Looking at whole confinements finds every qualifying run of days.
 pub proof fn qualifying_is_found(issued: Date, stints: [Stint], found: [Confinement]) {
-  require every each in found { is_confinement(stints, each) }
-  require every stint in stints {
-    any each in found { includes(each, stint) }
-  }
+  require are_confinements_of(found, stints)
 
   claim was_confined_long_enough(issued, stints)
     == any each in found { past_first_year(issued, each.began) and each.days >= 90 }
@@ -82,12 +93,7 @@ proof fn confinement_finding_is_true(
 }
 
 proof fn each_confinement_is_reported(stints: [Stint], found: [Confinement], findings: [Finding]) {
-  require every each in found { is_confinement(stints, each) }
-  require every stint in stints {
-    any each in found { includes(each, stint) }
-  }
-
-  require every i in 1..found.size { epoch_day(found[i - 1].ended) < epoch_day(found[i].began) }
+  require are_confinements_of(found, stints), are_earliest_first(found)
   require findings.size == found.size
   require every i in 0..found.size { subject_of(findings[i]) == :confinement(found[i].began) }
 
@@ -155,6 +161,117 @@ proof fn renewals_come_last(others: [Finding], renewed: [Finding]) {
   }
 }
 
+// Why the free days are those of the grounds that qualify, and so the answers are right.
+
+proof fn money_is_right(record: Record, as_of: Date, stints: [Stint], found: [Confinement]) {
+  require stints == record.stints(as_of)
+  require are_confinements_of(found, stints), are_earliest_first(found)
+
+  spec history = history_of(record, stints, as_of)
+  spec free = free_days_of(record, as_of, stints, found)
+  spec is_still_admitted = record.is_still_in(as_of)
+
+  claim history.has_free_periods(
+    free.free_periods(as_of, is_still_admitted),
+    as_of,
+    is_still_admitted,
+  )
+  claim every answer in answer_all(record.withdrawals, free, as_of) {
+    is_right_answer(answer, history, as_of)
+  }
+
+  free_days_are_right(record, as_of, stints, found)
+  free_days.free_periods_are_right(free, history, as_of, is_still_admitted)
+  answers.answers_are_right(record.withdrawals, free, history, as_of)
+}
+
+proof fn free_days_are_right(record: Record, as_of: Date, stints: [Stint], found: [Confinement]) {
+  require are_confinements_of(found, stints), are_earliest_first(found)
+
+  spec history = history_of(record, stints, as_of)
+
+  claim free_days_of(record, as_of, stints, found).is_right_for(history)
+
+  chosen = qualifying(record.issued, found)
+  prove free_days.are_apart(found)
+  prove free_days.are_apart(chosen)
+  prove every began: Date {
+    every day: time.DayNumber {
+      if history.confinement_frees(began, day) {
+        any whole in chosen { whole.began == began }
+      }
+    }
+  } by {
+    a_confinement_that_frees_qualifies(history, found, began, day)
+  }
+
+  free_days.new_is_right(history, stints, chosen, illness_starts(record, as_of))
+}
+
+proof fn a_confinement_that_frees_qualifies(
+  history: History,
+  found: [Confinement],
+  began: Date,
+  day: Int,
+) {
+  require are_confinements_of(found, history.stints)
+
+  claim if history.confinement_frees(began, day) {
+    any whole in qualifying(history.issued, found) { whole.began == began }
+  }
+
+  if history.confinement_frees(began, day)
+      and history.stints.first_where(each => each.admitted == began) is some(first)
+      and found.first_where(each => includes(each, first)) is some(whole) {
+    begins_its_confinement(history.stints, whole, first)
+    free_days.a_free_day_has_a_stay(history, whole, day)
+    prove qualifying(history.issued, found).has(whole)
+  }
+}
+
+proof fn begins_its_confinement(stints: [Stint], whole: Confinement, first: Stint) {
+  require is_confinement(stints, whole), stints.has(first), includes(whole, first)
+  require not is_bridged(stints, first.admitted)
+
+  claim whole.began == first.admitted
+}
+
+pub proof fn a_free_day_has_qualified(history: History, found: [Confinement], day: Int) {
+  require are_confinements_of(found, history.stints)
+
+  claim if history.is_free_for_confinement(day) {
+    was_confined_long_enough(history.issued, history.stints)
+  }
+
+  qualifying_is_found(history.issued, history.stints, found)
+  if history.stints.first_where(each => history.confinement_frees(each.admitted, day))
+        is some(first)
+      and found.first_where(each => includes(each, first)) is some(whole) {
+    begins_its_confinement(history.stints, whole, first)
+    free_days.a_free_day_has_a_stay(history, whole, day)
+  }
+}
+
+// A confinement that qualifies makes its last day free, and an illness its first.
+pub proof fn qualifying_frees_a_day(history: History, found: [Confinement]) {
+  require are_confinements_of(found, history.stints)
+
+  claim if was_confined_long_enough(history.issued, history.stints)
+      or not history.illness_starts.is_empty() {
+    any day: time.DayNumber { history.is_free(day) }
+  }
+
+  qualifying_is_found(history.issued, history.stints, found)
+  if found.first_where(each => past_first_year(history.issued, each.began) and each.days >= 90)
+      is some(whole) {
+    free_days.its_last_day_is_free(history, whole)
+  }
+
+  if history.illness_starts.first() is some(start) { prove history.is_free(start.day_number()) }
+}
+
+// Why the order of a record's stays and renewals changes neither the findings nor the free days.
+
 pub proof fn renewal_findings_are_shared(a: Record, b: Record, as_of: Date) {
   require is_certified_alike(a, b), is_permutation(renewals_of(a), renewals_of(b))
 
@@ -195,130 +312,4 @@ pub proof fn free_days_are_shared(
     illness_starts(a, as_of),
     illness_starts(b, as_of),
   )
-}
-
-proof fn money_is_right(record: Record, as_of: Date, stints: [Stint], found: [Confinement]) {
-  require stints == record.stints(as_of)
-  require every each in found { is_confinement(stints, each) }
-  require every stint in stints {
-    any each in found { includes(each, stint) }
-  }
-
-  require every i in 1..found.size { epoch_day(found[i - 1].ended) < epoch_day(found[i].began) }
-
-  spec history = history_of(record, stints, as_of)
-  spec free = free_days_of(record, as_of, stints, found)
-  spec is_still_admitted = record.is_still_in(as_of)
-
-  claim history.has_free_periods(
-    free.free_periods(as_of, is_still_admitted),
-    as_of,
-    is_still_admitted,
-  )
-  claim every answer in answer_all(record.withdrawals, free, as_of) {
-    is_right_answer(answer, history, as_of)
-  }
-
-  free_days_are_right(record, as_of, stints, found)
-  free_days.free_periods_are_right(free, history, as_of, is_still_admitted)
-  answers.answers_are_right(record.withdrawals, free, history, as_of)
-}
-
-proof fn free_days_are_right(record: Record, as_of: Date, stints: [Stint], found: [Confinement]) {
-  require every each in found { is_confinement(stints, each) }
-  require every stint in stints {
-    any each in found { includes(each, stint) }
-  }
-
-  require every i in 1..found.size { epoch_day(found[i - 1].ended) < epoch_day(found[i].began) }
-
-  spec history = history_of(record, stints, as_of)
-
-  claim free_days_of(record, as_of, stints, found).is_right_for(history)
-
-  chosen = qualifying(record.issued, found)
-  prove free_days.are_apart(found)
-  prove free_days.are_apart(chosen)
-  prove every began: Date {
-    every day: time.DayNumber {
-      if history.confinement_frees(began, day) {
-        any whole in chosen { whole.began == began }
-      }
-    }
-  } by {
-    a_confinement_that_frees_qualifies(history, found, began, day)
-  }
-
-  free_days.new_is_right(history, stints, chosen, illness_starts(record, as_of))
-}
-
-proof fn a_confinement_that_frees_qualifies(
-  history: History,
-  found: [Confinement],
-  began: Date,
-  day: Int,
-) {
-  require every each in found { is_confinement(history.stints, each) }
-  require every stint in history.stints {
-    any each in found { includes(each, stint) }
-  }
-
-  claim if history.confinement_frees(began, day) {
-    any whole in qualifying(history.issued, found) { whole.began == began }
-  }
-
-  if history.confinement_frees(began, day)
-      and history.stints.first_where(each => each.admitted == began) is some(first)
-      and found.first_where(each => includes(each, first)) is some(whole) {
-    begins_its_confinement(history.stints, whole, first)
-    free_days.a_free_day_has_a_stay(history, whole, day)
-    prove qualifying(history.issued, found).has(whole)
-  }
-}
-
-proof fn begins_its_confinement(stints: [Stint], whole: Confinement, first: Stint) {
-  require is_confinement(stints, whole), stints.has(first), includes(whole, first)
-  require not is_bridged(stints, first.admitted)
-
-  claim whole.began == first.admitted
-}
-
-pub proof fn a_free_day_has_qualified(history: History, found: [Confinement], day: Int) {
-  require every each in found { is_confinement(history.stints, each) }
-  require every stint in history.stints {
-    any each in found { includes(each, stint) }
-  }
-
-  claim if history.is_free_for_confinement(day) {
-    was_confined_long_enough(history.issued, history.stints)
-  }
-
-  qualifying_is_found(history.issued, history.stints, found)
-  if history.stints.first_where(each => history.confinement_frees(each.admitted, day))
-        is some(first)
-      and found.first_where(each => includes(each, first)) is some(whole) {
-    begins_its_confinement(history.stints, whole, first)
-    free_days.a_free_day_has_a_stay(history, whole, day)
-  }
-}
-
-// A confinement that qualifies makes its last day free, and an illness its first.
-pub proof fn qualifying_frees_a_day(history: History, found: [Confinement]) {
-  require every each in found { is_confinement(history.stints, each) }
-  require every stint in history.stints {
-    any each in found { includes(each, stint) }
-  }
-
-  claim if was_confined_long_enough(history.issued, history.stints)
-      or not history.illness_starts.is_empty() {
-    any day: time.DayNumber { history.is_free(day) }
-  }
-
-  qualifying_is_found(history.issued, history.stints, found)
-  if found.first_where(each => past_first_year(history.issued, each.began) and each.days >= 90)
-      is some(whole) {
-    free_days.its_last_day_is_free(history, whole)
-  }
-
-  if history.illness_starts.first() is some(start) { prove history.is_free(start.day_number()) }
 }
