@@ -1,4 +1,7 @@
-// A claim record, as the claims system writes it.
+// A claim record, as the claims system writes it. proofs/record.stet says exactly which records are
+// accepted.
+
+part proofs/record
 
 import json { Json }
 import time { Date, epoch_day }
@@ -113,6 +116,8 @@ fn Stay.stint(self, as_of: Date) -> Stint? {
   Stint { admitted: @admitted, discharged }
 }
 
+// The rules, for claims.
+
 // The contents are JSON for this record, however it's spaced or ordered, and have no other field.
 pub spec fn is_written_as(record: Record, contents: [u8]) -> Bool {
   text = json.unmarked(contents)
@@ -140,102 +145,4 @@ pub spec fn is_elapsed_part(stint: Stint, stay: Stay, as_of: Date) -> Bool {
 pub spec fn is_in_stay(stay: Stay, day: Int) -> Bool {
   epoch_day(stay.admitted) <= day
     and (stay.discharged is not some(discharged) or day < epoch_day(discharged))
-}
-
-// Some stay has no discharge, although another was admitted or discharged on a later day than its
-// admission.
-pub spec fn has_a_stay_left_open(stays: [Stay]) -> Bool {
-  any open in stays {
-    open.discharged is none and any other in stays {
-      epoch_day(other.admitted) > epoch_day(open.admitted)
-        or other.discharged is some(discharged) and epoch_day(discharged) > epoch_day(open.admitted)
-    }
-  }
-}
-
-// No record has such a stay, however it was made.
-pub proof fn no_stay_is_left_open(record: Record) { claim not has_a_stay_left_open(record.stays) }
-
-// Nor was any issued before 1971-01-01.
-pub proof fn every_issue_date_is_believable(record: Record) {
-  claim epoch_day(record.issued) >= epoch_day(Date { year: 1971, month: 1, day: 1 })
-}
-
-// And nothing else about its issue date, its stays or its certification keeps a record from being
-// made.
-pub proof fn other_stays_are_accepted(
-  issued: Date,
-  stays: List<Stay>,
-  certification: Certification?,
-) {
-  require epoch_day(issued) >= epoch_day(Date { year: 1971, month: 1, day: 1 })
-  require not has_a_stay_left_open(stays)
-
-  claim Record { issued, stays, certification }.stays == stays
-}
-
-// The stay has no discharge, or has one from the day of its admission to 10,000 days after it.
-spec fn is_believable(admitted: Date, discharged: Date?) -> Bool {
-  discharged is not some(date) or 0 <= epoch_day(date) - epoch_day(admitted) <= 10_000
-}
-
-// Every stay is believable, however it was made.
-pub proof fn every_stay_is_believable(stay: Stay) {
-  claim is_believable(stay.admitted, stay.discharged)
-}
-
-// And nothing else about its dates keeps a stay from being made.
-pub proof fn believable_stays_are_accepted(admitted: Date, discharged: Date?) {
-  require is_believable(admitted, discharged)
-
-  claim Stay { admitted, discharged }.discharged == discharged
-}
-
-// No withdrawal comes before its contract, and each has a charge that the format allows.
-pub proof fn every_withdrawal_is_believable(record: Record) {
-  claim every withdrawal in record.withdrawals {
-    epoch_day(record.issued) <= epoch_day(withdrawal.date)
-      and 0 <= withdrawal.charge_cents <= 10_000_000_000
-  }
-}
-
-// And nothing else about its withdrawals keeps a record from being made.
-pub proof fn other_withdrawals_are_accepted(record: Record, withdrawals: List<Withdrawal>) {
-  require every withdrawal in withdrawals { epoch_day(record.issued) <= epoch_day(withdrawal.date) }
-
-  claim Record { ..record, withdrawals }.withdrawals == withdrawals
-}
-
-pub proof fn other_charges_are_accepted(date: Date, charge_cents: Int) {
-  require 0 <= charge_cents <= 10_000_000_000
-
-  claim Withdrawal { date, charge_cents }.charge_cents == charge_cents
-}
-
-// No renewal comes before its diagnosis, and none has a life expectancy below 0.
-pub proof fn every_renewal_is_believable(certification: Certification) {
-  claim every renewal in certification.renewals {
-    epoch_day(certification.diagnosed) <= epoch_day(renewal.certified)
-      and 0 <= renewal.life_expectancy_months
-  }
-}
-
-// And nothing else about its renewals, such as their order, keeps a certification from being made.
-pub proof fn other_renewals_are_accepted(certification: Certification, renewals: List<Renewal>) {
-  require every renewal in renewals {
-    epoch_day(certification.diagnosed) <= epoch_day(renewal.certified)
-  }
-
-  claim Certification { ..certification, renewals }.renewals == renewals
-}
-
-// No life expectancy is too long, in a certification or in a renewal. Refusing one would cost the
-// record its decision, although a confinement might qualify it.
-pub proof fn any_life_expectancy_is_accepted(date: Date, life_expectancy_months: Int) {
-  require 0 <= life_expectancy_months
-
-  claim Certification { diagnosed: date, life_expectancy_months }.life_expectancy_months
-    == life_expectancy_months
-  claim Renewal { certified: date, life_expectancy_months }.life_expectancy_months
-    == life_expectancy_months
 }
