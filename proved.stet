@@ -2,6 +2,8 @@
 
 must be proved
 
+part proofs/proved
+
 import time { Date, epoch_day }
 import ./answers { Answer }
 import ./confinement { confinements, days_in_facility, includes, is_in_facility }
@@ -46,18 +48,6 @@ pub proof fn no_waiver_without_ninety_real_days(record: Record, as_of: Date) {
   }
 
   facility_days_are_recorded(record, as_of, from)
-}
-
-proof fn facility_days_are_recorded(record: Record, as_of: Date, from: Int) {
-  spec stints = record.stints(as_of)
-  spec until = epoch_day(as_of)
-
-  claim days_in_facility(stints, from, until)
-    == range_list(from, until).count(day => any stay in record.stays { is_in_stay(stay, day) })
-
-  prove every day in from..until {
-    is_in_facility(stints, day) == any stay in record.stays { is_in_stay(stay, day) }
-  }
 }
 
 // A missing discharge never makes a gap count. Each day that's counted before some admission lies
@@ -167,12 +157,6 @@ pub proof fn a_long_stay_is_never_denied(record: Record, as_of: Date, long: Stay
   }
 }
 
-proof fn begins_with_a_stay(record: Record, as_of: Date, began: Date) {
-  require confinement.begins_on(record.stints(as_of), began)
-
-  claim any stay in record.stays { stay.admitted == began }
-}
-
 // The whole decision, with its findings, periods, answers and totals, depends only on which stays,
 // renewals and withdrawals a record lists. Their order makes no difference, and nor does listing a
 // stay twice.
@@ -239,13 +223,6 @@ pub proof fn a_settled_answer_never_changes(record: Record, as_of: Date, later: 
   }
 }
 
-proof fn the_past_is_kept(record: Record, as_of: Date, later: Date) {
-  require epoch_day(as_of) <= epoch_day(later)
-
-  claim free_days.is_kept(record.stints(as_of), record.stints(later), epoch_day(as_of))
-  claim free_days.is_kept(record.stints(later), record.stints(as_of), epoch_day(as_of))
-}
-
 // The harms to the insurer and to the owner, again in plain days and from the record as written.
 
 // A charge is never waived in the contract's first 365 days, or long after the ground for it. The
@@ -283,35 +260,9 @@ spec fn was_lately_certified(certification: Certification, day: Int) -> Bool {
     }
 }
 
-proof fn an_ill_day_is_near_a_certification(record: Record, as_of: Date, date: Date) {
-  spec history = history_of(record, record.stints(as_of), as_of)
-
-  claim if history.is_free_for_illness(epoch_day(date)) {
-    record.certification is some(certification)
-      and dates.past_first_year(record.issued, certification.diagnosed)
-      and epoch_day(certification.diagnosed) <= epoch_day(date)
-      and was_lately_certified(certification, epoch_day(date))
-  }
-
-  if history.illness_starts.first_where(
-    each => epoch_day(each) <= epoch_day(date) <= epoch_day(dates.twelve_months_after(each))
-  ) is some(start) {
-    prove decision.is_illness_start(record, as_of, start)
-    dates.twelve_months_last_a_year(start, date)
-  }
-}
-
 spec fn is_in_or_just_out(record: Record, day: Int) -> Bool {
   any stay in record.stays {
     is_in_stay(stay, day) or stay.discharged is some(left) and 0 <= day - epoch_day(left) <= 90
-  }
-}
-
-proof fn a_free_day_is_near_a_stay(record: Record, as_of: Date, began: Date, day: Int) {
-  require day <= epoch_day(as_of)
-
-  claim if history_of(record, record.stints(as_of), as_of).confinement_frees(began, day) {
-    is_in_or_just_out(record, day)
   }
 }
 
@@ -354,25 +305,6 @@ pub proof fn a_long_stay_is_never_charged(record: Record, as_of: Date, long: Sta
   if day <= epoch_day(as_of) { a_long_stay_frees(record, as_of, long, day) }
 }
 
-proof fn a_long_stay_frees(record: Record, as_of: Date, long: Stay, day: Int) {
-  require every stay in record.stays { days_after_issue(record, stay.admitted) >= 366 }
-  require record.stays.has(long), is_in_stay(long, epoch_day(long.admitted) + 89)
-  require epoch_day(long.admitted) + 90 <= day <= epoch_day(as_of)
-  require long.discharged is not some(left) or day <= epoch_day(left) + 90
-
-  spec stints = record.stints(as_of)
-  spec history = history_of(record, stints, as_of)
-
-  claim if confinements(stints) returns _ { history.is_free_for_confinement(day) }
-
-  if stints.first_where(each => is_elapsed_part(each, long, as_of)) is some(stint)
-      and confinements(stints).first_where(each => includes(each, stint)) is some(whole) {
-    begins_with_a_stay(record, as_of, whole.began)
-    dates.first_year_lasts_a_year(record.issued, whole.began)
-    free_days.a_long_stint_frees(history, whole, stint, day)
-  }
-}
-
 // Nor is an owner whose certification qualifies charged in the 365 days after its diagnosis.
 pub proof fn an_illness_is_never_charged(record: Record, as_of: Date, answer: Answer) {
   require decision.is_qualifying_certification(record, as_of)
@@ -408,15 +340,6 @@ pub proof fn a_renewal_is_never_charged(
     dates.first_year_lasts_a_year(record.issued, certification.diagnosed)
     a_start_frees_a_year(record, as_of, renewal.certified, answer.withdrawal.date)
   }
-}
-
-proof fn a_start_frees_a_year(record: Record, as_of: Date, start: Date, date: Date) {
-  require decision.is_illness_start(record, as_of, start)
-  require 0 <= epoch_day(date) - epoch_day(start) <= 365
-
-  claim free_days.is_in_a_free_year(decision.illness_starts(record, as_of), epoch_day(date))
-
-  dates.twelve_months_last_a_year(start, date)
 }
 
 // `renewed` is the record with any number of renewals added, anywhere in its list.
@@ -481,21 +404,5 @@ pub proof fn a_renewal_changes_no_earlier_answer(record: Record, renewed: Record
       free_days.histories_agree(a, b, epoch_day(date))
       answers.settled_answers_agree(first[i], second[i], a, b, as_of, as_of, epoch_day(date))
     }
-  }
-}
-
-proof fn starts_are_kept(record: Record, renewed: Record, as_of: Date) {
-  require adds_renewals(record, renewed)
-
-  claim every start in decision.illness_starts(record, as_of) {
-    decision.illness_starts(renewed, as_of).has(start)
-  }
-}
-
-proof fn added_starts_are_later(record: Record, renewed: Record, as_of: Date, date: Date) {
-  require is_certified_alike(record, renewed), adds_none_by(record, renewed, date)
-
-  claim every start in decision.illness_starts(renewed, as_of) {
-    decision.illness_starts(record, as_of).has(start) or epoch_day(date) < epoch_day(start)
   }
 }
