@@ -7,7 +7,9 @@ import tempfile
 DENIED = "Denied. The record has no stay and no certification."
 
 package = pathlib.Path.cwd()
-example = (package / "README.md").read_text().split("```stet\n")[1].split("```")[0]
+readme = (package / "README.md").read_text()
+example = readme.split("```stet\n")[1].split("```")[0]
+record = readme.split("```json\n")[1].split("```")[0]
 
 with tempfile.TemporaryDirectory() as top:
     project = pathlib.Path(top, "caller")
@@ -27,11 +29,12 @@ with tempfile.TemporaryDirectory() as top:
     (project / "claims/6.json").write_text(
         '{"issued":"2020-01-15","withdrawals":[{"date":"2020-02-01","charge_cents":150}]}'
     )
+    (project / "claims/7.json").write_text(record)
 
     run = subprocess.run(
         ["stet", "run", "src/main.stet"], cwd=project, stdout=subprocess.PIPE, check=True
     )
-    lines = run.stdout.decode().splitlines()
+    *lines, entry, answer = run.stdout.decode().splitlines()
     assert lines == [
         f"1.json: {DENIED}",
         rf'"2\n3.json: Waived.\n4": {DENIED}',
@@ -39,3 +42,8 @@ with tempfile.TemporaryDirectory() as top:
         f"6.json: {DENIED} Charges: $0.00 waived, $1.50 due, $0.00 pending.",
         "  The charge of $1.50 on 2020-02-01 is due. The owner hadn't qualified.",
     ], lines
+
+    # README.md's record has an open stay, so the rest of its line changes from day to day.
+    assert entry.startswith("7.json: Waived. The confinement from 2025-01-01 reached 90 days"), entry
+    waived = "is waived for the confinement from 2025-01-01."
+    assert answer == f"  The charge of $200.00 on 2025-10-15 {waived}", answer
