@@ -179,7 +179,6 @@ proof fn every_confinement_is_found(stints: [Stint], wanted: Confinement) {
 
   if stints.first_where(stint => stint.admitted == wanted.began) is some(first)
       and confinements(stints).first_where(each => includes(each, first)) is some(found) {
-    time.epoch_day_round_trip(found.began)
     time.epoch_day_round_trip(wanted.began)
     prove found.began == wanted.began
     ends_no_later(stints, found, wanted)

@@ -46,8 +46,6 @@ proof fn confinement_findings_are_right(
   qualifying_is_found(record.issued, stints, found)
   prove every each in found {
     is_true_of(judge_confinement(record.issued, each), record, stints, as_of)
-  } by {
-    confinement_finding_is_true(record, stints, as_of, each)
   }
 }
 
@@ -68,7 +66,6 @@ pub proof fn qualifying_is_found(issued: Date, stints: [Stint], found: [Confinem
   } by {
     if found.first_where(each => includes(each, first)) is some(whole) {
       time.epoch_day_round_trip(whole.began)
-      time.epoch_day_round_trip(first.admitted)
       prove whole.began == first.admitted
       confinement.nothing_bridges_past(stints, whole, last, last.discharged)
       confinement.days_add_up(
@@ -79,17 +76,6 @@ pub proof fn qualifying_is_found(issued: Date, stints: [Stint], found: [Confinem
       )
     }
   }
-}
-
-proof fn confinement_finding_is_true(
-  record: Record,
-  stints: [Stint],
-  as_of: Date,
-  found: Confinement,
-) {
-  require is_confinement(stints, found)
-
-  claim is_true_of(judge_confinement(record.issued, found), record, stints, as_of)
 }
 
 proof fn each_confinement_is_reported(stints: [Stint], found: [Confinement], findings: [Finding]) {
@@ -278,6 +264,7 @@ pub proof fn renewal_findings_are_shared(a: Record, b: Record, as_of: Date) {
   claim judge_renewals(a, as_of) == judge_renewals(b, as_of)
 
   if a.certification is some(of_a) and b.certification is some(of_b) {
+    // Sorting gives the same list for both.
     permutation_sorted(
       in_order(of_a.renewals),
       in_order(of_b.renewals),
